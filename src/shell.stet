@@ -1,0 +1,179 @@
+// The model of the shell and its animal, a week at a time. It knows nothing of the coil: the shell
+// is a tube, and a place in it is the volume between there and the tip.
+//
+// Volumes are in nanoliters. Weights are in micrograms, under water, so that one nanoliter of gas
+// lifts one microgram.
+import time { Date }
+import ./calendar { Season }
+
+const hatchling_animal = 14_000
+const adult_animal = 700_000_000
+pub const hatchling_volume = 21_000
+
+// What a ring weighs, for each 1,000 of the volume that it adds. If it were much more, the chambers
+// that it takes to float would leave no room for the animal.
+pub type Heaviness = Int where 230 <= it <= 260
+
+pub data Ring { date: Date, season: Season, start: Size, end: Size, weight: Size }
+
+// A chamber is full of gas, and its wall stands at `end`.
+pub data Chamber {
+  number: Size,
+  closed: Date,
+  season: Season,
+  start: Size,
+  end: Size,
+  wall_weight: Size,
+}
+
+// The load is the weight that the chambers don't lift. The animal holds it up by swimming.
+pub data Weighing { load: Int, limit: Int, animal: Size }
+
+pub type Shell {
+  pub readonly heaviness: Heaviness,
+  pub readonly today: Date,
+  pub readonly season: Season,
+  pub readonly rings: List<Ring> = [],
+  pub readonly chambers: List<Chamber> = [],
+  // There's one for each ring, taken before any wall of that week.
+  pub readonly weighings: List<Weighing> = [],
+  pub readonly animal: Size = hatchling_animal,
+  // The rim and the last wall are at these places. The living space is between them.
+  pub readonly rim: Size = hatchling_volume,
+  pub readonly sealed: Size = 0,
+  tube_weight: Size,
+  wall_weight: Size = 0,
+}
+  // The living space is never smaller than the animal.
+  claim @rim - @sealed >= @animal
+
+  // Chambers are numbered from 1, and each closed on a later date than the one before.
+  claim every at, chamber in @chambers { chamber.number == at + 1 and chamber.closed <= @today }
+  claim every at in 1..@chambers.size { @chambers[at - 1].closed < @chambers[at].closed }
+
+  // Rings run from the hatchling's shell to the rim, and chambers from the tip to the last wall,
+  // with no gap or overlap.
+  claim @rim == if @rings.last() is some(ring) { ring.end } else { hatchling_volume }
+  claim every at, ring in @rings {
+    ring.start < ring.end
+      and ring.start == if at == 0 { hatchling_volume } else { @rings[at - 1].end }
+  }
+  claim @sealed == if @chambers.last() is some(chamber) { chamber.end } else { 0 }
+  claim every at, chamber in @chambers {
+    chamber.start < chamber.end and chamber.start == if at == 0 { 0 } else { @chambers[at - 1].end }
+  }
+
+  // Every ring and wall is weighed.
+  claim @tube_weight == hatchling_volume * @heaviness / 1000 + @rings.sum(ring => ring.weight)
+  claim @wall_weight == @chambers.sum(chamber => chamber.wall_weight)
+
+  // The chambers never lift more than there is to lift.
+  claim @sealed <= @tube_weight + @wall_weight + @animal / 20
+
+  // These proportions are why a wall always leaves room for the animal.
+  claim @animal >= hatchling_animal and 2 * @rim >= 3 * @animal
+  claim 1000 * @tube_weight <= 260 * @rim and 9 * @wall_weight <= @sealed
+
+  // What's already laid down never changes.
+  claim every method {
+    @rings.size >= old @rings.size
+      and @rings[..old @rings.size] == old @rings
+      and @chambers.size >= old @chambers.size
+      and @chambers[..old @chambers.size] == old @chambers
+  }
+
+// A hungry animal grows more slowly, and can hold up less. Both are percentages of its volume.
+table weekly_growth(season: Season) -> Int {
+  :rich => 3
+  :lean => 1
+}
+
+table strength(season: Season) -> Int {
+  :rich => 11
+  :lean => 7
+}
+
+// The weight limit, as README.md gives it.
+spec fn weight_limit(animal: Int, season: Season) -> Int {
+  if season == :rich { animal * 11 / 100 } else { animal * 7 / 100 }
+}
+
+// A hatchling has no chamber to lift it, so it's over the limit, and seals its first at once.
+pub fn Shell.hatch(date: Date, season: Season, heaviness: Heaviness) -> Shell {
+  claim result.chambers.size == 1 and result.chambers[0].closed == date
+  claim result.tube_weight + result.animal / 20 > weight_limit(result.animal, season)
+  claim result.load() == 0
+
+  tube_weight = hatchling_volume * heaviness / 1000
+  var shell = Shell { heaviness, today: date, season, tube_weight }
+  shell.wall_if_too_heavy()
+  shell
+}
+
+pub fn Shell.is_adult(self) -> Bool { @animal >= adult_animal }
+
+// Flesh is only a twentieth denser than the sea.
+pub fn Shell.weight(self) -> Int { @tube_weight + @wall_weight + @animal / 20 }
+
+pub fn Shell.load(self) -> Int { @weight() - @sealed }
+
+pub fn Shell.limit(self) -> Int { @animal * strength(@season) / 100 }
+
+// Lives the week that ends on `date`.
+pub fn Shell.grow(edit self, date: Date, season: Season) {
+  require date > @today, not @is_adult()
+
+  claim @rings.size == old @rings.size + 1 and @animal > old @animal
+
+  // A wall is added just when the new ring and flesh take the load over the limit, and the chamber
+  // behind it is dated that day.
+  claim if @tube_weight + @animal / 20 + old @wall_weight - old @sealed
+      > weight_limit(@animal, season) {
+    @chambers.size == old @chambers.size + 1 and @chambers[old @chambers.size].closed == date
+  } else {
+    @chambers == old @chambers
+  }
+
+  // The animal neither sinks nor bobs up to the surface.
+  claim 0 <= @load() <= weight_limit(@animal, season)
+
+  @add_ring(date, season)
+  @weighings.push(Weighing { load: @load(), limit: @limit(), animal: @animal })
+  @wall_if_too_heavy()
+}
+
+// The rim gains half as much again as the animal does, which leaves room for the next chamber.
+fn Shell.add_ring(edit self, date: Date, season: Season) {
+  require date > @today
+
+  growth = @animal * weekly_growth(season) / 100
+  room = (3 * growth).ceil_div(2)
+  weight = room * @heaviness / 1000
+  @rings.push(Ring { date, season, start: @rim, end: @rim + room, weight })
+  @today = date
+  @season = season
+  @animal += growth
+  @rim += room
+  @tube_weight += weight
+}
+
+// The animal moves forward just far enough that the new chamber lifts the load and its own wall.
+fn Shell.wall_if_too_heavy(edit self) {
+  proved require every chamber in @chambers { chamber.closed < @today }
+
+  load = @load()
+  if load <= @limit() { return }
+  wall_weight = load / 8
+  end = @sealed + load + wall_weight
+  @chambers.push(Chamber {
+    number: @chambers.size + 1,
+    closed: @today,
+    season: @season,
+    start: @sealed,
+    end,
+    wall_weight,
+  })
+
+  @sealed = end
+  @wall_weight += wall_weight
+}
