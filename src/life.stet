@@ -1,0 +1,25 @@
+// Takes a shell through the calendar, from hatching until it's an adult.
+import time { Date }
+import ./calendar { Calendar }
+import ./shell { Heaviness, Shell }
+
+pub data Life { calendar: Calendar, hatched: Date, heaviness: Heaviness }
+
+// The animal would still be growing after the last possible date.
+pub type OutOfDates {}
+
+pub fn Life.hatchling(self) -> Shell {
+  Shell.hatch(@hatched, @calendar.season_on(@hatched, @hatched), @heaviness)
+}
+
+// A week goes by its last day, for both its date and its season.
+pub fn Life.live_week(self, edit shell: Shell) {
+  date = @hatched.plus_days(7 * shell.rings.size + 6) else fail OutOfDates {}
+  shell.grow(date, @calendar.season_on(date, @hatched))
+}
+
+pub fn Life.adult(self) -> Shell {
+  var shell = @hatchling()
+  while not shell.is_adult() { @live_week(edit shell) }
+  shell
+}
