@@ -1,24 +1,39 @@
-// shell-rooms [OPTIONS]
+// shell-rooms FOLDER [OPTIONS]
 //
-// Grows a shell, and prints the date on which each chamber closed.
+// Grows a shell, saves a time-lapse of it in FOLDER, and prints the date on which each chamber
+// closed.
 import cli
+import io
 import time { Date }
 import ./calendar { Calendar }
+import ./coil { Coil, Tightness, Widening }
+import ./film { FrameCount }
 import ./life { Life }
 import ./shell { Shell }
 
 const name = "shell-rooms"
 
-// Grows a coiled shell, and lists its chambers.
+// Grows a coiled shell, saves SVG frames of it, and lists its chambers.
 data Options {
+  // where to save the frames, in place of any that are there
+  folder: cli.File,
+  // how many times wider the shell gets in each turn, from 1.2 to 10
+  widening: Widening = 3.0,
+  // 0 is an open coil, at 50 the whorls touch, and at 100 each hides the last
+  tightness: Tightness = 70,
   // seasons that repeat from the hatching date, in weeks (w) or months (m)
   calendar: Text = "rich:8m,lean:4m",
   // the day that the animal hatches
   hatched: Date = Date { year: 2020, month: 3, day: 1 },
+  // how many frames to save, up to one for each week
+  frames: FrameCount = 60,
 }
 
 Options is cli.Cli {
-  calendar as "--calendar SEASONS", hatched as "--hatched DATE"
+  folder as "FOLDER",
+  calendar as "--calendar SEASONS",
+  hatched as "--hatched DATE",
+  widening as "--widening TIMES"
 }
 
 fn chamber_list(shell: Shell) -> Text {
@@ -36,11 +51,17 @@ fn main() -> u8 {
   options = cli.read<Options>(name) catch e { return cli.report(e) }
   calendar = Calendar.parse(options.calendar)
     else return cli.report(cli.invalid(name, "--calendar must be like rich:8m,lean:6w"))
-  life = Life { calendar, hatched: options.hatched, heaviness: 250 }
+  coil = Coil { widening: options.widening, tightness: options.tightness }
+  life = Life { calendar, hatched: options.hatched, heaviness: coil.heaviness() }
   adult = life.adult() catch _ {
     return cli.report(cli.invalid(name, "--hatched is too late to grow up by the year 9999"))
   }
 
+  saved = film.save(options.folder.path(), life, adult, coil, options.frames) catch e {
+    return io.report(1, "{name}: couldn't save the frames: {e}")
+  }
+
   Console.print(chamber_list(adult).trim_end())
+  io.print_error("Saved {saved.with_noun("frame", "frames")} in {options.folder.text()}")
   0
 }

@@ -2,7 +2,12 @@
 # Runs the built program, $PROGRAM, in an empty folder.
 set -eu
 
-"$PROGRAM" > chambers
+"$PROGRAM" film > chambers
 grep -q '^ *1  2020-03-01  rich' chambers
+test "$(ls film/frame-*.svg | wc -l)" -eq 60
+
+# The same options make the same pictures.
+"$PROGRAM" again > /dev/null
+diff -r film again
 
 "$PROGRAM" --help | grep -q usage

@@ -1,0 +1,52 @@
+// Chooses the weeks that get a frame, and saves the frames in a folder.
+import io
+import ./coil { Coil }
+import ./frame
+import ./life { Life }
+import ./shell { Shell }
+
+pub type FrameCount = Int where it >= 1
+
+// Spreads the frames evenly from hatching to the last week, with no week shown twice.
+pub fn frame_weeks(wanted: FrameCount, last_week: Size) -> List<Int> {
+  gaps = min(wanted - 1, last_week)
+  if gaps == 0 { return [last_week] }
+  List.filled_by(gaps + 1, at => at * last_week / gaps)
+}
+
+fn frame_name(number: Int) -> Text { "frame-{number.zero_pad(4)}.svg" }
+
+// The opposite of `frame_name`.
+fn frame_number(name: Str) -> Int? {
+  number = try (try (try name.strip_prefix("frame-")).strip_suffix(".svg")).to_int()
+  if frame_name(number) == name { number } else { none }
+}
+
+// Returns how many frames were saved.
+pub fn save(folder: Path, life: Life, adult: Shell, coil: Coil, wanted: FrameCount) -> Int {
+  weeks = frame_weeks(wanted, adult.rings.size)
+  io.make_folders(folder)
+  var shell = life.hatchling()
+  for at, week in weeks {
+    while shell.rings.size < week {
+      life.live_week(edit shell) catch _ { panic("the adult lived through this week") }
+    }
+
+    io.save("{folder}/{frame_name(at + 1)}", frame.draw(shell, adult, coil).xml(), durable: false)
+  }
+
+  // A longer film's last frames would make this one end with another shell.
+  for name in io.list_names(folder) {
+    if frame_number(name) is some(number) and number > weeks.size {
+      io.remove("{folder}/{name}", durable: false)
+    }
+  }
+
+  weeks.size
+}
+
+test frame_weeks {
+  1, 400             => [400]
+  4, 400             => [0, 133, 266, 400]
+  Int.max_value(), 3 => [0, 1, 2, 3]
+}
