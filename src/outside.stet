@@ -2,7 +2,8 @@
 import markup
 import ./calendar { Season }
 import ./coil { Coil }
-import ./segment { Segment, whole }
+import ./pigment { Spot, outer_edge }
+import ./segment { Segment, Span, whole }
 import ./shell { Ring, Shell, hatchling_volume }
 import ./svg
 
@@ -12,6 +13,11 @@ const lip_bow = 0.07
 pub table shell_color(season: Season) -> Literal {
   :rich => "#fbf0dc"
   :lean => "#d9d3c6"
+}
+
+table pigment_color(season: Season) -> Literal {
+  :rich => "#b4481c"
+  :lean => "#9c7a68"
 }
 
 pub fn draw(shell: Shell, coil: Coil) -> Html {
@@ -61,7 +67,17 @@ fn draw_ring(ring: Ring, coil: Coil) -> Html {
   piece = Segment(coil, ring.start, ring.end, coil.inner_edge())
   outline = piece.strip(whole, whole, lip_bow)
   base: Html = "<path class='ring' d='{outline}' fill='{shell_color(ring.season)}'/>"
+  bands = ring.bands.map(band => piece.strip(on_shell(band.from), on_shell(band.to), lip_bow))
+  color: Html = "<path d='{bands.join("")}' fill='{pigment_color(ring.season)}'/>"
   shade: Html = "<path d='{outline}' fill='url(#round)'/>"
   seam: Html = "<path class='seam' d='{piece.line_across(0.0, lip_bow)}'/>"
-  piece.place("{base}{shade}{seam}")
+  piece.place("{base}{color}{shade}{seam}")
+}
+
+// Cuts off the part that hangs over an edge.
+fn on_shell(spot: Spot) -> Span {
+  Span {
+    low: F64(spot.low.clamp(0, outer_edge)) / F64(outer_edge),
+    high: F64(spot.high.clamp(0, outer_edge)) / F64(outer_edge),
+  }
 }

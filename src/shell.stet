@@ -5,6 +5,7 @@
 // lifts one microgram.
 import time { Date }
 import ./calendar { Season }
+import ./pigment { Band }
 
 const hatchling_animal = 14_000
 const adult_animal = 700_000_000
@@ -14,7 +15,14 @@ pub const hatchling_volume = 21_000
 // that it takes to float would leave no room for the animal.
 pub type Heaviness = Int where 230 <= it <= 260
 
-pub data Ring { date: Date, season: Season, start: Size, end: Size, weight: Size }
+pub data Ring {
+  date: Date,
+  season: Season,
+  start: Size,
+  end: Size,
+  weight: Size,
+  bands: List<Band>,
+}
 
 // A chamber is full of gas, and its wall stands at `end`.
 pub data Chamber {
@@ -62,6 +70,9 @@ pub type Shell {
   claim every at, chamber in @chambers {
     chamber.start < chamber.end and chamber.start == if at == 0 { 0 } else { @chambers[at - 1].end }
   }
+
+  // Each ring's pigment carries on from the ring before.
+  claim every at in 1..@rings.size { pigment.carries_on(@rings[at - 1].bands, @rings[at].bands) }
 
   // Every ring and wall is weighed.
   claim @tube_weight == hatchling_volume * @heaviness / 1000 + @rings.sum(ring => ring.weight)
@@ -149,7 +160,8 @@ fn Shell.add_ring(edit self, date: Date, season: Season) {
   growth = @animal * weekly_growth(season) / 100
   room = (3 * growth).ceil_div(2)
   weight = room * @heaviness / 1000
-  @rings.push(Ring { date, season, start: @rim, end: @rim + room, weight })
+  bands = pigment.next_bands(@rings.last()?.bands else [], season, @rings.size)
+  @rings.push(Ring { date, season, start: @rim, end: @rim + room, weight, bands })
   @today = date
   @season = season
   @animal += growth
