@@ -33,7 +33,7 @@ fn breadth(coil: Coil) -> F64 {
   points = silhouette(coil, 0.0)
   var widest = 0.0
   for a in points {
-    for b in points { widest = max(widest, (a.x - b.x).hypot(a.y - b.y)) }
+    for b in points { widest = max(widest, a.distance(b)) }
   }
 
   widest

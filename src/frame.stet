@@ -2,12 +2,14 @@
 import markup
 import ./camera { Camera }
 import ./coil { Coil }
+import ./cutaway
 import ./outside
 import ./shell { Shell }
 import ./svg { Point }
 
 const style: Html = embed "style.html"
 const outside_middle = Point { x: 330.0, y: 440.0 }
+const cutaway_middle = Point { x: 950.0, y: 440.0 }
 
 // The adult only sets the scales, so that they hold still from frame to frame.
 pub fn draw(shell: Shell, adult: Shell, coil: Coil) -> Html {
@@ -21,6 +23,8 @@ pub fn draw(shell: Shell, adult: Shell, coil: Coil) -> Html {
     {heading(shell, coil)}
     <text class="heading" x="40" y="138">OUTSIDE</text>
     {camera.show(outside.draw(shell, coil), outside_middle)}
+    <text class="heading" x="660" y="138">CUTAWAY</text>
+    {camera.show(cutaway.draw(shell, coil, camera.zoom), cutaway_middle)}
     {ruler(camera)}
     </svg>
 

@@ -49,11 +49,23 @@ test "what one frame shows of the shell is the same in the next" with scenarios 
   with_tool(() => {
     expect run_command("out --frames 4 {shape}").exit_code == 0
     for number in 1..4 {
-      for class in ["ring"] {
+      for class in ["ring", "edge", "chamber", "wall"] {
         earlier = drawings(frame(number), class)
         later = drawings(frame(number + 1), class)
         expect later.size > earlier.size and later[..earlier.size] == earlier
       }
+    }
+  })
+}
+
+test "the cutaway has each listed chamber, and dates the large ones" with scenarios {
+  with_tool(() => {
+    listed = run_command("out --frames 1").stdout
+    rows = listed.lines()[1..].map(line => line.words().list())
+    expect drawings(frame(1), "chamber").size == rows.size
+    labels = drawings(frame(1), "label")
+    for row in rows.last_items(5) {
+      expect labels.count(label => label.contains(">{row[0]}<") and label.contains(row[1])) == 1
     }
   })
 }

@@ -8,7 +8,7 @@ import ./shell { Ring, Shell, hatchling_volume }
 import ./svg
 
 // The rim bows forward in the middle of the whorl.
-const lip_bow = 0.07
+pub const lip_bow = 0.07
 
 pub table shell_color(season: Season) -> Literal {
   :rich => "#fbf0dc"

@@ -54,9 +54,18 @@ pub fn Segment.line_across(self, along: F64, bow: F64) -> Text {
 // A parabola is close enough to a spiral for a third of a radian.
 fn Segment.pieces(self) -> Int { (3.0 * @turn).ceil().to_int() else panic("a turn is finite") }
 
+// The millimeters in one of its units.
+pub fn Segment.scale(self) -> F64 { @coil.radius(@start) / 1000.0 }
+
+// The rotation that sets text at so many degrees to the segment's middle radius, right way up.
+pub fn Segment.upright(self, degrees: F64) -> F64 {
+  placed = @coil.angle(@start).to_degrees()
+  on_screen = placed - (@turn / 2.0).to_degrees() + degrees
+  ((on_screen + 90.0).floor_mod(180.0) - 90.0 - placed).floor_mod(360.0)
+}
+
 // Puts the segment's drawing in its place on the shell, whose units are millimeters.
 pub fn Segment.place(self, drawing: Html) -> Html {
   degrees = @coil.angle(@start).to_degrees().floor_mod(360.0).to_fixed(3)
-  scale = (@coil.radius(@start) / 1000.0).to_fixed(8)
-  "<g transform='rotate({degrees}) scale({scale})'>{drawing}</g>\n"
+  "<g transform='rotate({degrees}) scale({@scale().to_fixed(8)})'>{drawing}</g>\n"
 }

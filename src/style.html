@@ -6,4 +6,9 @@ text { font-family: "Liberation Sans", Helvetica, Arial, sans-serif }
 .ruler { fill: none; stroke: #b5d3dc; stroke-width: 1.5 }
 .backing { fill: #c9a888 }
 .seam { fill: none; stroke: #6b4a30; stroke-opacity: .14; stroke-width: 2 }
+.lining { fill: #4d4458 }
+.wall { fill: #fffaf0 }
+.edge { stroke-width: 3 }
+.siphuncle { fill: #7a4a3a; fill-opacity: .55 }
+.label { fill: #0b2b3d; text-anchor: middle }
 </style>

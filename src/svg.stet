@@ -6,6 +6,8 @@ pub fn polar(radius: F64, angle: F64) -> Point {
   Point { x: radius * angle.cos(), y: radius * angle.sin() }
 }
 
+pub fn Point.distance(self, other: Point) -> F64 { (@x - other.x).hypot(@y - other.y) }
+
 pub fn number(value: F64) -> Text { "{value.round_to(1) + 0.0}" }  // Adding 0 turns -0 into 0.
 
 pub fn Point.text(self) -> Text { "{number(@x)} {number(@y)}" }
