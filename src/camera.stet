@@ -2,6 +2,7 @@
 // back as the shell grows, but slowly enough that it's seen to grow.
 import markup
 import math { tau }
+import ./animal
 import ./coil { Coil }
 import ./shell { Shell }
 import ./svg { Point }
@@ -22,10 +23,19 @@ pub fn Camera.on(shell: Shell, adult: Shell, coil: Coil) -> Camera {
 
 // The points that have to be in view, if the rim's radius is 1 and it's in the direction `angle`.
 fn silhouette(coil: Coil, angle: F64) -> List<Point> {
-  List.filled_by(120, step => {
+  var points = List.filled_by(120, step => {
     back = tau * F64(step) / 120.0
     svg.polar(coil.growth(-back), angle + back)
   })
+
+  // The tentacles reach farthest when the animal is at the rim.
+  forward = animal.reach * (1.0 - coil.floor())
+  for across in [0.3, 1.0] {
+    out = svg.between(coil.floor(), 1.0, across)
+    points.push(svg.polar(out.hypot(forward), angle - forward.atan2(out)))
+  }
+
+  points
 }
 
 // The most room that the silhouette needs, whichever way it's turned.

@@ -1,5 +1,6 @@
 // The shell cut down its middle. A ring's or a chamber's drawing depends only on it and the coil.
 import markup
+import ./animal
 import ./calendar { Season }
 import ./coil { Coil }
 import ./outside { shell_color }
@@ -27,7 +28,9 @@ pub fn draw(shell: Shell, coil: Coil, zoom: F64) -> Html {
   hatchling = draw_cut_edge(0, hatchling_volume, :rich, coil)
   rings = shell.rings.map(ring => draw_cut_edge(ring.start, ring.end, ring.season, coil))
   labels = shell.chambers.filter_map(chamber => draw_label(chamber, coil, zoom))
-  "{shading(coil)}\n{draw_lining(shell, coil)}{chambers}{hatchling}{rings}{labels}"
+  head = animal.draw_head(shell, coil)
+  body = animal.draw_body(shell, coil, wall_bow, outside.lip_bow)
+  "{shading(coil)}\n{draw_lining(shell, coil)}{head}{body}{chambers}{hatchling}{rings}{labels}"
 }
 
 // Makes a chamber look hollow.

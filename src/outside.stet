@@ -1,5 +1,6 @@
 // The shell from outside. A ring's drawing depends only on that ring and the coil.
 import markup
+import ./animal
 import ./calendar { Season }
 import ./coil { Coil }
 import ./pigment { Spot, outer_edge }
@@ -22,7 +23,8 @@ table pigment_color(season: Season) -> Literal {
 
 pub fn draw(shell: Shell, coil: Coil) -> Html {
   rings = shell.rings.map(ring => draw_ring(ring, coil))
-  "{shading(coil)}\n{backing(shell, coil)}{draw_hatchling(coil)}{rings}"
+  head = animal.draw_head(shell, coil)
+  "{shading(coil)}\n{head}{backing(shell, coil)}{draw_hatchling(coil)}{rings}"
 }
 
 // Without this, the sea would show through the smoothed edges where two rings meet.

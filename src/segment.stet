@@ -35,13 +35,21 @@ pub fn Segment.point(self, along: F64, across: F64, bow: F64 = 0.0) -> Point {
   Point { x: out * turn.cos() - forward * turn.sin(), y: -out * turn.sin() - forward * turn.cos() }
 }
 
-// The outline of a strip that covers `from` at the start, and `to` at the end.
-pub fn Segment.strip(self, from: Span, to: Span, bow: F64) -> Text {
+// The outline of a strip that covers `from` at the start, and `to` at the end. Both ends bow alike,
+// unless `end_bow` is given.
+pub fn Segment.strip(self, from: Span, to: Span, bow: F64, end_bow: F64? = none) -> Text {
+  last_bow = end_bow else bow
   var outline = Outline()
   outline.follow(1, share => @point(0.0, between(from.low, from.high, share), bow))
-  outline.follow(@pieces(), along => @point(along, between(from.high, to.high, along), bow))
-  outline.follow(1, share => @point(1.0, between(to.high, to.low, share), bow))
-  outline.follow(@pieces(), share => @point(1.0 - share, between(to.low, from.low, share), bow))
+  outline.follow(@pieces(), along => {
+    @point(along, between(from.high, to.high, along), between(bow, last_bow, along))
+  })
+
+  outline.follow(1, share => @point(1.0, between(to.high, to.low, share), last_bow))
+  outline.follow(@pieces(), back => {
+    @point(1.0 - back, between(to.low, from.low, back), between(last_bow, bow, back))
+  })
+
   outline.data
 }
 

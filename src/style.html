@@ -11,4 +11,7 @@ text { font-family: "Liberation Sans", Helvetica, Arial, sans-serif }
 .edge { stroke-width: 3 }
 .siphuncle { fill: #7a4a3a; fill-opacity: .55 }
 .label { fill: #0b2b3d; text-anchor: middle }
+.body { fill: #c4705c }
+.sheen { fill: #ffd9bd; fill-opacity: .13 }
+.tentacle { stroke: #8e4f3a; stroke-width: .4 }
 </style>
