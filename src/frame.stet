@@ -1,6 +1,7 @@
 // Lays out one frame of the time-lapse.
 import markup
 import ./camera { Camera }
+import ./chart
 import ./coil { Coil }
 import ./cutaway
 import ./outside
@@ -26,6 +27,7 @@ pub fn draw(shell: Shell, adult: Shell, coil: Coil) -> Html {
     <text class="heading" x="660" y="138">CUTAWAY</text>
     {camera.show(cutaway.draw(shell, coil, camera.zoom), cutaway_middle)}
     {ruler(camera)}
+    {chart.draw(shell, adult)}
     </svg>
 
     """
