@@ -4,6 +4,7 @@ import ./camera { Camera }
 import ./chart
 import ./coil { Coil }
 import ./cutaway
+import ./ledger
 import ./outside
 import ./shell { Shell }
 import ./svg { Point }
@@ -27,7 +28,9 @@ pub fn draw(shell: Shell, adult: Shell, coil: Coil) -> Html {
     <text class="heading" x="660" y="138">CUTAWAY</text>
     {camera.show(cutaway.draw(shell, coil, camera.zoom), cutaway_middle)}
     {ruler(camera)}
+    {readout(shell)}
     {chart.draw(shell, adult)}
+    {ledger.draw(shell, adult)}
     </svg>
 
     """
@@ -49,4 +52,23 @@ fn ruler(camera: Camera) -> Html {
     <path class="ruler" d="M40 738v6h{svg.number(F64(length) * camera.zoom)}v-6"/>
     <text class="note" x="40" y="730">{length} mm</text>
     """
+}
+
+fn readout(shell: Shell) -> Html {
+  volumes =
+    "animal {millions(shell.animal)} ml · living space {millions(shell.rim - shell.sealed)} ml"
+  weights = "weight in water {millions(shell.weight())} g · lift {millions(shell.sealed)} g"
+  "<text class='note' x='1250' y='762' text-anchor='end'>{volumes} · {weights}</text>"
+}
+
+// Turns nanoliters into milliliters, or micrograms into grams.
+fn millions(amount: Int) -> Text {
+  places = if amount < 1_000_000 { 4 } else if amount < 100_000_000 { 2 } else { 0 }
+  (F64(amount) / 1e6).to_fixed(places)
+}
+
+test millions {
+  14_000      => "0.0140"
+  2_345_678   => "2.35"
+  700_400_000 => "700"
 }

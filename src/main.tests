@@ -70,6 +70,24 @@ test "the cutaway has each listed chamber, and dates the large ones" with scenar
   })
 }
 
+test "each frame dates just the chambers that have closed by its day" with scenarios {
+  calendar = each("rich:8m,lean:4m", "lean:1w")
+  with_tool(() => {
+    listed = run_command("out --frames 4 --calendar {calendar}").stdout
+    rows = listed.lines()[1..].map(line => line.words().list())
+    for number in 1..=4 {
+      picture = frame(number)
+      today = (picture.cut_text("<title>A shell on ").1 else panic("it has a title"))[..10]
+      closed = rows.filter(row => row[1] <= today)
+      entries = drawings(picture, "entry")
+      expect entries.size == closed.size and drawings(picture, "chamber").size == closed.size
+      for at, row in closed {
+        expect entries[at].contains(">{row[0]}<") and entries[at].contains(">{row[1]}<")
+      }
+    }
+  })
+}
+
 test "a shorter film removes the old one's last frames, and nothing else" with scenarios {
   others = ["out/notes.txt", "out/frame-9.svg", "out/frame-0009.svg.bak"]
   with_tool(() => {

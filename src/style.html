@@ -3,6 +3,7 @@ text { font-family: "Liberation Sans", Helvetica, Arial, sans-serif }
 .title { font: 38px "Liberation Serif", Georgia, serif; fill: #fbf0dc }
 .heading { font-size: 15px; letter-spacing: 2px; fill: #7fb2c4 }
 .note { font-size: 16px; fill: #b5d3dc }
+.newest { font-size: 16px; font-weight: bold; fill: #ffd27a }
 .small { font-size: 13px; fill: #b5d3dc }
 .ruler { fill: none; stroke: #b5d3dc; stroke-width: 1.5 }
 .backing { fill: #c9a888 }
