@@ -14,7 +14,7 @@ pub data Camera { center: Point, zoom: F64 }
 
 pub fn Camera.on(shell: Shell, adult: Shell, coil: Coil) -> Camera {
   (low, high) = bounds(shell, coil)
-  share = (F64(shell.rim) / F64(adult.rim)).pow(0.11)
+  share = (F64(shell.rim) / F64(adult.rim)).pow(0.07)
   Camera {
     center: Point { x: (low.x + high.x) / 2.0, y: (low.y + high.y) / 2.0 },
     zoom: share * panel_size / (coil.radius(F64(shell.rim)) * breadth(coil)),

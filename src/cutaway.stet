@@ -56,7 +56,9 @@ fn draw_chamber(chamber: Chamber, coil: Coil) -> Html {
   room = Segment(coil, chamber.start, chamber.end, coil.floor())
   outline = room.strip(whole, whole, wall_bow)
   gas: Html = "<path class='chamber' d='{outline}' fill='{chamber_color(chamber.season)}'/>"
-  depth: Html = "<path d='{outline}' fill='url(#hollow)'/>"
+
+  // The shading fits a short stretch of the coil, and the first chamber is the whole tip.
+  depth: Html = if chamber.number == 1 { "" } else { "<path d='{outline}' fill='url(#hollow)'/>" }
   thread: Html = "<path class='siphuncle' d='{room.strip(siphuncle, siphuncle, wall_bow)}'/>"
 
   // The wall stands just behind the chamber's end, where the next chamber won't cover it.

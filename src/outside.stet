@@ -53,7 +53,7 @@ fn shading(coil: Coil) -> Html {
 fn draw_hatchling(coil: Coil) -> Html {
   var slices = List<Html>(), start = segment.tip
   while start < hatchling_volume {
-    end = min(start + start / 12, hatchling_volume)
+    end = min(start + start.ceil_div(12), hatchling_volume)
     slice = Segment(coil, start, end, coil.inner_edge())
     outline = slice.strip(whole, whole, lip_bow)
     slices.push(

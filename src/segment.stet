@@ -5,7 +5,7 @@ import ./coil { Coil }
 import ./svg { Outline, Point, between }
 
 // The spiral has no true beginning, so it's drawn from a place that's too small to see.
-pub const tip = 40
+pub const tip = 1
 
 pub type Segment {
   coil: Coil,
