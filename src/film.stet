@@ -3,6 +3,7 @@ import io
 import ./coil { Coil }
 import ./frame
 import ./life { Life }
+import ./player
 import ./shell { Shell }
 
 pub type FrameCount = Int where it >= 1
@@ -34,6 +35,9 @@ pub fn save(folder: Path, life: Life, adult: Shell, coil: Coil, wanted: FrameCou
 
     io.save("{folder}/{frame_name(at + 1)}", frame.draw(shell, adult, coil).xml(), durable: false)
   }
+
+  names = List.filled_by(weeks.size, at => frame_name(at + 1))
+  io.save("{folder}/timelapse.svg", player.draw(names).xml(), durable: false)
 
   // A longer film's last frames would make this one end with another shell.
   for name in io.list_names(folder) {

@@ -26,7 +26,7 @@ data Options {
   // the day that the animal hatches
   hatched: Date = Date { year: 2020, month: 3, day: 1 },
   // how many frames to save, up to one for each week
-  frames: FrameCount = 60,
+  frames: FrameCount = 120,
 }
 
 Options is cli.Cli {

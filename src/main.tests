@@ -95,6 +95,8 @@ test "a shorter film removes the old one's last frames, and nothing else" with s
     for other in others { write_file(other, "mine") }
     expect run_command("out --frames 2").exit_code == 0
     expect frame(2).contains("2029-02-10") and read_file("out/frame-0003.svg") is none
+    player = read_file("out/timelapse.svg") else panic("the player is missing")
+    expect player.contains("frame-0002.svg") and not player.contains("frame-0003.svg")
     for other in others { expect read_file(other) == "mine" }
   })
 }

@@ -4,7 +4,7 @@ set -eu
 
 "$PROGRAM" film > chambers
 grep -q '^ *1  2020-03-01  rich' chambers
-test "$(ls film/frame-*.svg | wc -l)" -eq 60
+test "$(ls film/frame-*.svg | wc -l)" -eq 120
 
 # The same options make the same pictures.
 "$PROGRAM" again > /dev/null

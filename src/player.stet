@@ -1,0 +1,33 @@
+// An SVG that plays the frames beside it in a loop, when it's opened in a browser. They're laid
+// side by side, and pulled past the window a frame at a time, like a strip of film.
+import markup
+
+// The last fifth of the loop rests on the adult.
+const keyframes: Html =
+  "<style>@keyframes roll \{ 80%, 100% \{ transform: translateX(var(--end)) } }</style>"
+
+pub fn draw(frame_names: [Text]) -> Html {
+  require not frame_names.is_empty()
+
+  var images = List<Html>()
+  for at, name in frame_names {
+    images.push("<image href='./{name}' x='{1600 * at}' width='1600' height='1000'/>\n")
+  }
+
+  moves = frame_names.size - 1
+  """
+    <svg xmlns="http://www.w3.org/2000/svg" viewBox="0 0 1600 1000" style="background: #061521">
+    <title>A shell adds rooms</title>
+    {keyframes}
+    <svg width="1600" height="1000">
+    <g style="--end: {-1600 * moves}px; animation: roll 20s steps({max(moves, 1)}) infinite">
+    {images}</g></svg></svg>
+
+    """
+}
+
+test "the strip takes one step for each frame, and ends on the last" {
+  player = draw(["a.svg", "b.svg", "c.svg"]).xml()
+  expect player.contains("href='./c.svg' x='3200'")
+  expect player.contains("--end: -3200px") and player.contains("steps(2)")
+}
