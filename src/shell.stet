@@ -113,7 +113,7 @@ spec fn weight_limit(animal: Int, season: Season) -> Int {
 pub fn Shell.hatch(date: Date, season: Season, heaviness: Heaviness) -> Shell {
   claim result.chambers.size == 1 and result.chambers[0].closed == date
   claim result.tube_weight + result.animal / 20 > weight_limit(result.animal, season)
-  claim result.load() == 0
+  claim result.sealed == result.tube_weight + result.wall_weight + result.animal / 20
 
   tube_weight = hatchling_volume * heaviness / 1000
   var shell = Shell { heaviness, today: date, season, tube_weight }
@@ -146,7 +146,7 @@ pub fn Shell.grow(edit self, date: Date, season: Season) {
   }
 
   // The animal neither sinks nor bobs up to the surface.
-  claim 0 <= @load() <= weight_limit(@animal, season)
+  claim 0 <= @tube_weight + @wall_weight + @animal / 20 - @sealed <= weight_limit(@animal, season)
 
   @add_ring(date, season)
   @weighings.push(Weighing { load: @load(), limit: @limit(), animal: @animal })
