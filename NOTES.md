@@ -13,3 +13,20 @@
 4. Chambers are numbered 1, 2, 3 and so on, and each has exactly one closing date.
 5. The animal stays afloat: no week ends with it over its weight limit.
 6. A pigment band carries on from where the ring before left it.
+
+## Other rules that a user would notice
+- The hatchling is over the weight limit, so chamber 1, the tip, closes on the hatching date.
+- A week takes its date and its season from its last day. A chamber has the color of the season in
+  which it closed.
+- A season's end is found by adding all the months so far to the hatching date, and then all the
+  weeks. If that month is too short for the day, its last day is used.
+- Widening changes the shape, but not the dates or volumes. Its range is what can be drawn legibly.
+- A hatching date is refused if the animal would still be growing after the year 9999.
+- The shell never turns on the screen, so the animal goes around it, and is sometimes upside down.
+- The head and tentacles aren't counted in the animal's volume. In a slender coil, the rim can get
+  so far ahead that they're hidden until the next wall.
+- A chamber that's drawn too small for its date shows just its number, or nothing. The list beside
+  the pictures always has both.
+- The same options always give the same files. A run that's cut short can leave old and new frames
+  mixed, until it's run again.
+- timelapse.svg takes 20 seconds for a loop however many frames there are, and needs them beside it.
