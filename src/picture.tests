@@ -23,6 +23,9 @@ pub data Shape {
   transform: Transform,
   outlines: List<List<Curve>>,
   text: Text,
+  // The corners of a box that holds it.
+  low: Point,
+  high: Point,
 }
 
 // Shapes that are placed together, such as a ring and its bands. Its kind is its first class.
@@ -76,6 +79,65 @@ pub fn of_kind(pieces: [Piece], kind: Str) -> List<Piece> {
 
 pub fn number(text: Str) -> F64 { text.to_float() else panic("{text} isn't a number") }
 
+// The topmost shape that covers a point and can't be seen through, and which piece it's in.
+pub data Sight { at: Int, kind: Text, shape: Shape }
+
+pub fn Panel.sight(self, point: Point) -> Sight? {
+  for at, piece in reverse @pieces {
+    if piece.shapes.last_where(shape => shape.covers(point) and shape.is_solid()) is some(shape) {
+      return Sight { at, kind: piece.kind, shape }
+    }
+  }
+
+  none
+}
+
+pub fn Shape.fill(self) -> Str { @paint.get("fill") else "#000" }
+
+// Shading is a gradient that shows what's under it at each of its stops.
+fn Shape.is_solid(self) -> Bool {
+  stops = @fill().split_text("stop-color").list()[1..]
+  is_shading =
+    stops.size > 0 and stops.all(stop => stop.contains("opacity=.") or stop.contains("opacity=0"))
+  @fill() != "none" and not is_shading and number(@paint.get("fill-opacity") else "1") >= 0.9
+}
+
+// Counts how often the outlines wind around the point, as SVG's default fill rule does.
+pub fn Shape.covers(self, point: Point) -> Bool {
+  if not (@low.x <= point.x <= @high.x and @low.y <= point.y <= @high.y) { return false }
+  var winding = 0
+  for outline in @outlines {
+    for curve in outline { winding += curve.crossings(point) }
+    end = outline[outline.size - 1].to
+    winding += Curve { from: end, control: end, to: outline[0].from }.crossings(point)
+  }
+
+  winding != 0
+}
+
+// How many more times it goes down than up, on the right of the point. It's halved until that's
+// plain from its ends.
+fn Curve.crossings(self, point: Point, halvings: Int = 30) -> Int {
+  corners = [@from, @control, @to]
+  if corners.all(corner => corner.y <= point.y) or corners.all(corner => corner.y > point.y) {
+    return 0
+  }
+
+  if corners.all(corner => corner.x <= point.x) { return 0 }
+  if corners.all(corner => corner.x > point.x) or halvings == 0 {
+    return (if @to.y > point.y { 1 } else { 0 }) - (if @from.y > point.y { 1 } else { 0 })
+  }
+
+  (first, second) = (halfway(@from, @control), halfway(@control, @to))
+  middle = @middle()
+  Curve { from: @from, control: first, to: middle }.crossings(point, halvings - 1)
+    + Curve { from: middle, control: second, to: @to }.crossings(point, halvings - 1)
+}
+
+pub fn Curve.middle(self) -> Point { halfway(halfway(@from, @control), halfway(@control, @to)) }
+
+fn halfway(a: Point, b: Point) -> Point { Point { x: (a.x + b.x) / 2.0, y: (a.y + b.y) / 2.0 } }
+
 fn parse_elements(source: Str) -> Element {
   var open: List<Element> = [Element { tag: Tag { name: "file" } }]
   for token in html.tokens(source) {
@@ -110,8 +172,8 @@ fn Styles.collect(edit self, element: Element) {
   } else if element.tag.name.ends_with("gradient") {
     name = "url(#{element.tag.get("id") else panic("a gradient has a name")})"
     expect not @gradients.has(name)
-    @gradients[name] =
-      "{element.tag.attributes} {element.children.map(stop => stop.tag.attributes)}"
+    attributes = element.tag.attributes + element.children.flat_map(stop => stop.tag.attributes)
+    @gradients[name] = attributes.map(((key, value)) => "{key}={value}").join(" ")
   } else {
     for child in element.children { @collect(child) }
   }
@@ -169,7 +231,15 @@ fn Styles.shapes(self, element: Element, outer: Context) -> List<Shape> {
 
   outlines = parse_path(path_of(tag), transform)
   text = element.text + element.children.map(span => span.text).join("")
-  [Shape { class: context.class, paint: context.paint, transform, outlines, text }]
+  (low, high) = bounds(outlines) else (transform.origin, transform.origin)
+  [Shape { class: context.class, paint: context.paint, transform, outlines, text, low, high }]
+}
+
+fn bounds(outlines: [List<Curve>]) -> (Point, Point)? {
+  points =
+    outlines.flat_map(outline => outline.flat_map(curve => [curve.from, curve.control, curve.to]))
+  (xs, ys) = (points.map(point => point.x), points.map(point => point.y))
+  (Point { x: try xs.min(), y: try ys.min() }, Point { x: try xs.max(), y: try ys.max() })
 }
 
 fn measure(tag: Tag, name: Str) -> F64 { number(tag.get(name) else "0") }
@@ -280,4 +350,16 @@ test "a shape is placed by its groups, and painted by its rules and gradients" {
   tile = picture.outside.pieces[0].shapes[0]
   expect tile.outlines[0].map(curve => (curve.from.text(), curve.to.text())) == [("8 4", "11 4")]
   expect tile.paint.get("stroke") == "#111" and (tile.paint.get("fill") else "").contains("#abc")
+}
+
+test "what's seen at a point is the topmost solid shape there" {
+  panel = read("""
+    <svg xmlns="http://www.w3.org/2000/svg" viewBox="0 0 1600 1000">
+    <g transform="scale(2)"><rect class="floor" width="10" height="10"/>
+    <path class="arch" d="M0 0Q5 10 10 0"/><rect class="glass" width="10" height="10" fill-opacity=".5"/></g>
+    <g transform="scale(2)"></g>
+    </svg>
+    """).outside
+  expect [4.99, 5.01, 10.01].map(y => panel.sight(Point { x: 5.0, y })?.kind else "sea")
+    == ["arch", "floor", "sea"]
 }

@@ -1,11 +1,13 @@
-// The shells that the tests look at: the usual one, and each corner of the options' ranges.
+// The shells that the tests look at, which are the usual one and each corner of the options'
+// ranges, and where their parts should be drawn.
 import time { Date }
 import ./calendar { Calendar }
 import ./coil { Coil, Tightness, Widening }
 import ./frame
 import ./life { Life }
-import ./picture { Picture }
+import ./picture { Curve, Picture }
 import ./shell { Shell }
+import ./svg { Point }
 
 pub table Sample | widening: Widening | tightness: Tightness | calendar: Str {
   usual          | 3.0                | 70                   | "rich:8m,lean:4m"
@@ -44,4 +46,54 @@ pub fn Sample.stages(self) -> List<Stage> {
   }
 
   stages
+}
+
+// Says where the model's places are, from the spiral alone and not by the code that draws them.
+// `inner` is the whorl's inner edge, as a fraction of its outer radius.
+pub data Whorl { coil: Coil, inner: F64 }
+
+// `across` is from 0 at the inner edge to 1 at the outer one. The spot is on a line that bows
+// toward the opening by `bow` of the whorl's height.
+pub fn Whorl.spot(self, place: F64, across: F64, bow: F64) -> Point {
+  out = @inner + (1.0 - @inner) * across
+  forward = (1.0 - @inner) * bow * 4.0 * across * (1.0 - across)
+  svg.polar(@coil.radius(place) * out.hypot(forward), @coil.angle(place) - forward.atan2(out))
+}
+
+// A frame's numbers are rounded to a ten-thousandth of the radius.
+pub fn Whorl.is_same_spot(self, place: Int, a: Point, b: Point) -> Bool {
+  a.distance(b) <= 0.0003 * @coil.radius(F64(max(place, 1)))
+}
+
+// Whether a side crosses the whorl at a place, from `low` to `high`.
+pub fn Whorl.is_side_at(
+  self,
+  side: Side,
+  place: Int,
+  bow: F64,
+  low: F64 = 0.0,
+  high: F64 = 1.0,
+) -> Bool {
+  drawn = F64(max(place, 1))  // The spiral is drawn from 1, since it never gets to 0.
+  @is_same_spot(place, side.low, @spot(drawn, low, bow))
+    and @is_same_spot(place, side.middle, @spot(drawn, (low + high) / 2.0, bow))
+    and @is_same_spot(place, side.high, @spot(drawn, high, bow))
+}
+
+// One end of a strip along the whorl, from its inner corner to its outer one.
+pub data Side { low: Point, middle: Point, high: Point }
+
+// A strip's outline goes out across its start, along the whorl, in across its end, and back.
+pub fn start_of(outline: [Curve]) -> Side {
+  Side { low: outline[0].from, middle: outline[0].middle(), high: outline[0].to }
+}
+
+pub fn end_of(outline: [Curve]) -> Side {
+  curve = outline[outline.size / 2]
+  Side { low: curve.to, middle: curve.middle(), high: curve.from }
+}
+
+// The place that's a share of the way around from one to another.
+pub fn place_between(start: Int, end: Int, share: F64) -> F64 {
+  F64(max(start, 1)).pow(1.0 - share) * F64(end).pow(share)
 }
