@@ -1,4 +1,4 @@
-import ./picture { Panel, of_kind }
+import ./picture { Panel, Picture, of_kind }
 import ./samples { Sample }
 
 // These follow the animal or the camera. Anything else in a panel counts as shell.
@@ -31,6 +31,102 @@ test "the camera never turns, flips or stretches the shell" {
     for camera in [stage.picture.outside.camera, stage.picture.cutaway.camera] {
       expect camera.x_axis.y == 0.0 and camera.y_axis.x == 0.0
       expect camera.x_axis.x == camera.y_axis.y and camera.x_axis.x > 0.0
+    }
+  }
+}
+
+// Outlines are left out of what a test sees, which is only fair while they're hairlines.
+test "no outline in a panel is wide enough to hide anything" {
+  for stage in each(Sample.all).stages() {
+    for piece in stage.picture.outside.pieces + stage.picture.cutaway.pieces {
+      expect piece.shapes.all(
+        shape => picture.number(shape.paint.get("stroke-width") else "1") <= 3.0
+      )
+    }
+  }
+}
+
+// The corners of the room that a panel's drawing takes in the frame.
+fn extent(panel: Panel) -> (Point, Point) {
+  curves = panel.pieces.flat_map(piece => piece.shapes.flat_map(shape => shape.outlines.join([])))
+  points =
+    curves.flat_map(curve => [curve.to, curve.middle()]).map(point => panel.camera.apply(point))
+  picture.bounds(points) else panic("even a hatchling is drawn")
+}
+
+test "the two panels are in view, side by side, and no shape is drawn over them" {
+  for stage in each(Sample.all).stages() {
+    (left, right) = (extent(stage.picture.outside), extent(stage.picture.cutaway))
+    expect 0.0 < left.0.x and left.1.x < right.0.x and right.1.x < 1600.0
+    for (low, high) in [left, right] {
+      expect 0.0 < low.y and high.y < 1000.0 and low.distance(high) > 100.0
+      for piece in stage.picture.over {
+        for shape in piece.shapes.filter(shape => shape.outlines.any(outline => outline.size > 0)) {
+          expect shape.high.x < low.x
+            or shape.low.x > high.x
+            or shape.high.y < low.y
+            or shape.low.y > high.y
+        }
+      }
+    }
+  }
+}
+
+// The one line of text that contains these words.
+fn caption(frame: Picture, words: Str) -> Text {
+  lines = frame.over.flat_map(piece => piece.shapes).filter(shape => shape.text.contains(words))
+  expect lines.size == 1
+  lines[0].text
+}
+
+test "the heading gives the coil, and the frame's own date, season and rings" {
+  for stage in each(Sample.all).stages() {
+    (coil, shell) = (stage.coil, stage.shell)
+    expect caption(stage.picture, "wider")
+      == "{coil.widening} times wider each turn · tightness {coil.tightness}"
+    expect caption(stage.picture, "season ·").trim_suffix("s")
+      == "{shell.season.name} season · {shell.rings.size.with_commas()} ring"
+    titles = of_kind(stage.picture.over, "title").map(title => title.shapes[0].text)
+    expect titles[1] == "{shell.today}"
+  }
+}
+
+test "the readout gives the animal, its living space, its weight and its lift" {
+  for stage in each(Sample.all).stages() {
+    shell = stage.shell
+    lift = shell.chambers.sum(chamber => chamber.end - chamber.start)
+    tube = 21_000 + shell.rings.sum(ring => ring.end - ring.start)
+    weight = 21 * shell.heaviness
+      + shell.rings.sum(ring => ring.weight)
+      + shell.chambers.sum(chamber => chamber.wall_weight)
+      + shell.animal / 20
+    expected = [
+      ("animal", Int(shell.animal), "ml"),
+      ("living space", tube - lift, "ml"),
+      ("weight in water", weight, "g"),
+      ("lift", lift, "g"),
+    ]
+    parts = caption(stage.picture, "living space").split_text(" · ").list()
+    expect parts.size == 4
+    var shown = List<F64>()
+    for at, (name, amount, unit) in expected {
+      digits = parts[at].trim_prefix("{name} ").trim_suffix(" {unit}")
+      shown.push(picture.number(digits))
+      places = (digits.cut('.').1 else "").size
+      expect shown[at].is_near(F64(amount) / 1e6, 0.501 / 10.0.powi(places))
+      expect (shown[at] * 1e6 / F64(amount)).is_near(1.0, 0.01)
+    }
+
+    expect shown[0] <= shown[1]
+  }
+}
+
+test "the ruler is to the scale of both panels" {
+  for stage in each(Sample.all).stages() {
+    ruler = of_kind(stage.picture.over, "ruler")[0].shapes[0]
+    millimeters = picture.number(caption(stage.picture, " mm").trim_suffix(" mm"))
+    for panel in [stage.picture.outside, stage.picture.cutaway] {
+      expect (ruler.high.x - ruler.low.x).is_near(millimeters * panel.camera.x_axis.x, 0.06)
     }
   }
 }

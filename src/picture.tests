@@ -34,8 +34,8 @@ pub data Piece { kind: Text, shapes: List<Shape> }
 // A panel's pieces are in millimeters from the coil's axis, and in the order that they're painted.
 pub data Panel { camera: Transform, pieces: List<Piece> }
 
-// `others` is all that's outside the two panels, in pixels.
-pub data Picture { outside: Panel, cutaway: Panel, others: List<Piece> }
+// `over` is all else that's drawn on the sea, in pixels.
+pub data Picture { outside: Panel, cutaway: Panel, over: List<Piece> }
 
 data Element { tag: Tag, text: Text = "", children: List<Element> = [] }
 data Styles { rules: List<(Text, Text)> = [], gradients: Map<Text, Text> = Map() }
@@ -60,6 +60,7 @@ pub fn read(frame: Str) -> Picture {
   styles.collect(root)
   for child in root.children {
     if child.tag.name == "g" and (child.tag.get("transform") else "").contains("scale") {
+      expect not others.is_empty()  // The sea is drawn first.
       context = styles.enter(child.tag, Context {})
       inside = Context { ..context, transform: Transform {} }
       pieces = child.children.filter_map(element => styles.piece(element, inside))
@@ -70,7 +71,7 @@ pub fn read(frame: Str) -> Picture {
   }
 
   [outside, cutaway] = panels else panic("a frame has two panels")
-  Picture { outside, cutaway, others }
+  Picture { outside, cutaway, over: others[1..] }
 }
 
 pub fn of_kind(pieces: [Piece], kind: Str) -> List<Piece> {
@@ -231,13 +232,12 @@ fn Styles.shapes(self, element: Element, outer: Context) -> List<Shape> {
 
   outlines = parse_path(path_of(tag), transform)
   text = element.text + element.children.map(span => span.text).join("")
-  (low, high) = bounds(outlines) else (transform.origin, transform.origin)
+  points = outlines.join([]).flat_map(curve => [curve.from, curve.control, curve.to])
+  (low, high) = bounds(points) else (transform.origin, transform.origin)
   [Shape { class: context.class, paint: context.paint, transform, outlines, text, low, high }]
 }
 
-fn bounds(outlines: [List<Curve>]) -> (Point, Point)? {
-  points =
-    outlines.flat_map(outline => outline.flat_map(curve => [curve.from, curve.control, curve.to]))
+pub fn bounds(points: [Point]) -> (Point, Point)? {
   (xs, ys) = (points.map(point => point.x), points.map(point => point.y))
   (Point { x: try xs.min(), y: try ys.min() }, Point { x: try xs.max(), y: try ys.max() })
 }
@@ -341,6 +341,7 @@ fn Transform.then(self, steps: Str) -> Transform {
 test "a shape is placed by its groups, and painted by its rules and gradients" {
   picture = read("""
     <svg xmlns="http://www.w3.org/2000/svg" viewBox="0 0 1600 1000">
+    <rect width="1600" height="1000"/>
     <g transform="scale(2)"><g transform="translate(5 1) scale(3)" stroke="#111" fill="#222">
     <path class="tile" d="M1 1h1" fill="#333"/></g></g>
     <g transform="scale(2)"><radialGradient id="glow"><stop stop-color="#abc"/></radialGradient></g>
@@ -355,6 +356,7 @@ test "a shape is placed by its groups, and painted by its rules and gradients" {
 test "what's seen at a point is the topmost solid shape there" {
   panel = read("""
     <svg xmlns="http://www.w3.org/2000/svg" viewBox="0 0 1600 1000">
+    <rect width="1600" height="1000"/>
     <g transform="scale(2)"><rect class="floor" width="10" height="10"/>
     <path class="arch" d="M0 0Q5 10 10 0"/><rect class="glass" width="10" height="10" fill-opacity=".5"/></g>
     <g transform="scale(2)"></g>
