@@ -1,5 +1,6 @@
 // These tests run the real main on a simulated machine.
 import server/scenarios { read_file, run_command, write_file }
+import ./frame as drawing
 
 fn with_tool(scene: fn()) { scenarios.run(main, autostart: false, scene) }
 
@@ -107,5 +108,81 @@ test "a folder that can't be made is reported" with scenarios {
     result = run_command("out")
     expect result.exit_code == 1 and result.stdout == ""
     expect result.stderr.contains("couldn't save the frames")
+  })
+}
+
+// README.md's model, worked out plainly, for seasons that each last `weeks` and begin with a rich
+// one. Volumes are in nanoliters, weights are in micrograms, and `heaviness` is in thousandths.
+fn plain_list(hatched: Date, weeks: Int, heaviness: Int) -> List<Text> {
+  var animal = 14_000, shell_weight = 21 * heaviness, lift = 0, rows = List<Text>()
+  for week in 0..2000 {
+    day = max(7 * week - 1, 0)
+    (season, growth, limit) = if day / (7 * weeks) % 2 == 0 {
+      ("rich", 3, 11)
+    } else {
+      ("lean", 1, 7)
+    }
+
+    if week > 0 {
+      gain = animal * growth / 100
+      animal += gain
+      shell_weight += (gain + gain.ceil_div(2)) * heaviness / 1000
+    }
+
+    load = shell_weight + animal / 20 - lift
+    if 100 * load > limit * animal {
+      volume = load * 9 / 8
+      lift += volume
+      shell_weight += volume - load
+      date = hatched.plus_days(day) else panic("that's within a lifetime")
+      rows.push("{rows.size + 1} {date} {season} {(F64(volume) / 1e6).to_fixed(3)}")
+    }
+
+    if animal >= 700_000_000 { break }
+  }
+
+  rows
+}
+
+test "the list is the plain model's, which tightness changes and widening doesn't" with scenarios {
+  (tightness, heaviness) = each((0, 260), (50, 260), (70, 248), (75, 245), (100, 230))
+  (widening, weeks) = each((1.2, 1), (10.0, 1), (3.0, 17))
+  with_tool(() => {
+    shape = "--widening {widening} --tightness {tightness}"
+    calendar = "--calendar rich:{weeks}w,lean:{weeks}w --hatched 1999-12-31"
+    listed = run_command("out --frames 1 {shape} {calendar}").stdout
+    expect listed.lines()[1..].map(line => line.words().list().join(" "))
+      == plain_list(Date { year: 1999, month: 12, day: 31 }, weeks, heaviness)
+  })
+}
+
+// The other modules' tests look at what `frame.draw` makes. This ties that to the saved files.
+test "each saved frame is the picture of its week, for the options that were given" with scenarios {
+  (options, coil, calendar, hatched) = each(
+    ("", Coil { widening: 3.0, tightness: 70 }, "rich:8m,lean:4m", "2020-03-01"),
+    (
+      "--widening 2.2 --tightness 10 --calendar lean:3w,rich:5m --hatched 1990-06-01",
+      Coil { widening: 2.2, tightness: 10 },
+      "lean:3w,rich:5m",
+      "1990-06-01",
+    ),
+  )
+  life = Life {
+    calendar: Calendar.parse(calendar) else panic("that's a calendar"),
+    hatched: Date.parse(hatched) else panic("that's a date"),
+    heaviness: coil.heaviness(),
+  }
+
+  adult = life.adult()
+  var halfway = life.hatchling()
+  for _ in 0..adult.rings.size / 2 { life.live_week(edit halfway) }
+  expected = [life.hatchling(), halfway, adult].map(shell => drawing.draw(shell, adult, coil).xml())
+  with_tool(() => {
+    expect run_command("out --frames 3 {options}").exit_code == 0
+    for at, picture in expected { expect frame(at + 1) == picture }
+    player = read_file("out/timelapse.svg") else panic("the player is missing")
+    for at in 0..3 {
+      expect player.contains("href='./frame-000{at + 1}.svg' x='{1600 * at}'")
+    }
   })
 }
