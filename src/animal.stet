@@ -21,6 +21,11 @@ pub fn front(shell: Shell) -> Int {
 }
 
 pub fn draw_body(shell: Shell, coil: Coil, back_bow: F64, front_bow: F64) -> Html {
+  // The stretch of the coil that it's drawn in holds just its volume, and is all living space.
+  claim before Segment.new(_, start, end, _) {
+    end - start == shell.animal and shell.sealed <= start and end <= shell.rim
+  }
+
   body = Segment(coil, shell.sealed, front(shell), coil.floor())
 
   // Ever narrower pale layers make it look round.

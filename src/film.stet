@@ -10,6 +10,10 @@ pub type FrameCount = Int where it >= 1
 
 // Spreads the frames evenly from hatching to the last week, with no week shown twice.
 pub fn frame_weeks(wanted: FrameCount, last_week: Size) -> List<Int> {
+  claim result.size == min(wanted, last_week + 1) and result[result.size - 1] == last_week
+  claim if result.size > 1 { result[0] == 0 }
+  claim every at in 1..result.size { result[at - 1] < result[at] }
+
   gaps = min(wanted - 1, last_week)
   if gaps == 0 { return [last_week] }
   List.filled_by(gaps + 1, at => at * last_week / gaps)

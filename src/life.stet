@@ -19,6 +19,16 @@ pub fn Life.live_week(self, edit shell: Shell) {
 }
 
 pub fn Life.adult(self) -> Shell {
+  // It stops growing in the week that it reaches 700 ml.
+  claim if succeeds {
+    700_000_000 <= result.animal < 721_000_000 and result.heaviness == @heaviness
+  }
+
+  // No week is skipped or lived twice.
+  claim if succeeds {
+    every week, ring in result.rings { @hatched.plus_days(7 * week + 6) == ring.date }
+  }
+
   var shell = @hatchling()
   while not shell.is_adult() { @live_week(edit shell) }
   shell

@@ -48,6 +48,11 @@ fn chamber_list(shell: Shell) -> Text {
 }
 
 fn main() -> u8 {
+  // The shell that's filmed weighs what its coil should.
+  claim before film.save(_, filmed, grown, shape, _) {
+    filmed.heaviness == shape.heaviness() and grown.heaviness == shape.heaviness()
+  }
+
   options = cli.read<Options>(name) catch e { return cli.report(e) }
   calendar = Calendar.parse(options.calendar)
     else return cli.report(cli.invalid(name, "--calendar must be like rich:8m,lean:6w"))

@@ -93,6 +93,16 @@ pub type Shell {
       and @chambers[..old @chambers.size] == old @chambers
   }
 
+  // Whatever adds a wall, the animal would be over its limit without it.
+  claim every method {
+    if @chambers.size > old @chambers.size {
+      @tube_weight + @animal / 20 + old @wall_weight - old @sealed > weight_limit(@animal, @season)
+    }
+  }
+
+  // The shell stays as dense as it began.
+  claim every method { @heaviness == old @heaviness }
+
 // A hungry animal grows more slowly, and can hold up less. Both are percentages of its volume.
 table weekly_growth(season: Season) -> Int {
   :rich => 3
@@ -114,6 +124,8 @@ pub fn Shell.hatch(date: Date, season: Season, heaviness: Heaviness) -> Shell {
   claim result.chambers.size == 1 and result.chambers[0].closed == date
   claim result.tube_weight + result.animal / 20 > weight_limit(result.animal, season)
   claim result.sealed == result.tube_weight + result.wall_weight + result.animal / 20
+  claim result.today == date and result.season == season and result.chambers[0].season == season
+  claim result.animal == 14_000 and result.heaviness == heaviness and result.rings.is_empty()
 
   tube_weight = hatchling_volume * heaviness / 1000
   var shell = Shell { heaviness, today: date, season, tube_weight }
@@ -135,6 +147,16 @@ pub fn Shell.grow(edit self, date: Date, season: Season) {
   require date > @today, not @is_adult()
 
   claim @rings.size == old @rings.size + 1 and @animal > old @animal
+  claim @today == date and @season == season
+
+  // The animal grows by 3% or 1%. The week's ring adds half as much room again as that, and weighs
+  // in proportion to it.
+  claim @animal == old @animal * (if season == :rich { 103 } else { 101 }) / 100
+  claim @rings.last() is some(ring)
+    and ring.date == date
+    and ring.season == season
+    and 0 <= 2 * (ring.end - ring.start) - 3 * (@animal - old @animal) <= 1
+    and ring.weight == (ring.end - ring.start) * @heaviness / 1000
 
   // A wall is added just when the new ring and flesh take the load over the limit, and the chamber
   // behind it is dated that day.
@@ -144,6 +166,22 @@ pub fn Shell.grow(edit self, date: Date, season: Season) {
   } else {
     @chambers == old @chambers
   }
+
+  // A new chamber has the week's season, and leaves the animal weightless. Its wall weighs a ninth
+  // of what it lifts.
+  claim if @chambers.get(old @chambers.size) is some(chamber) {
+    chamber.season == season
+      and @sealed == @tube_weight + @wall_weight + @animal / 20
+      and chamber.wall_weight == (chamber.end - chamber.start) / 9
+  }
+
+  // The weighing that's kept for the chart is the one that decided on the wall.
+  claim @weighings.size == old @weighings.size + 1
+    and @weighings[..old @weighings.size] == old @weighings
+  claim @weighings.last() is some(weighing)
+    and weighing.load == @tube_weight + @animal / 20 + old @wall_weight - old @sealed
+    and weighing.limit == weight_limit(@animal, season)
+    and weighing.animal == @animal
 
   // The animal neither sinks nor bobs up to the surface.
   claim 0 <= @tube_weight + @wall_weight + @animal / 20 - @sealed <= weight_limit(@animal, season)
