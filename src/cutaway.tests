@@ -148,3 +148,32 @@ test "a label is on top of the chamber that it names, upright, and has its date 
     }
   }
 }
+
+test "a label is large enough to read, and fits in its chamber" {
+  for stage in each(Sample.all).stages() {
+    panel = stage.picture.cutaway
+    for label in of_kind(panel.pieces, "label") {
+      (place, paint) = (label.shapes[0].transform, label.shapes[0].paint)
+      size = picture.number(paint.get("font-size") else panic("a label has a size"))
+      expect size * place.x_axis.x.hypot(place.x_axis.y) * panel.camera.x_axis.x > 7.4
+      expect label.shapes.all(line => line.fill() == "#0b2b3d")
+        and paint.get("text-anchor") == "middle"
+
+      // The bottom corners of the text, in ems. A digit is 0.56 wide, and a hyphen 0.33.
+      (x, y) = if label.shapes.size == 2 {
+        (2.56, 0.95)
+      } else {
+        (0.28 * F64(label.shapes[0].text.size), 0.35)
+      }
+
+      room = seen(stage, place.origin)
+      for corner in [
+        Point { x: -x * size, y: y * size },
+        Point { x: x * size, y: y * size },
+        Point { x: 0.0, y: -y * size },
+      ] {
+        expect room.covers(place.apply(corner))
+      }
+    }
+  }
+}

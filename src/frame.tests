@@ -130,3 +130,20 @@ test "the ruler is to the scale of both panels" {
     }
   }
 }
+
+test "each panel is under its own heading" {
+  frame = Sample.usual.stages()[0].picture
+  [outside, cutaway, ..] =
+    of_kind(frame.over, "heading").map(piece => piece.shapes[0]) else panic("there are two")
+  expect outside.text == "OUTSIDE" and outside.low.x < extent(frame.outside).0.x
+  expect cutaway.text == "CUTAWAY"
+    and extent(frame.outside).1.x < cutaway.low.x < extent(frame.cutaway).0.x
+}
+
+test "all text and lines have a color" {
+  stage = Sample.usual.stages().last() else panic("there's an adult")
+  for shape in stage.picture.over.flat_map(piece => piece.shapes) {
+    color = if shape.fill() == "none" { shape.paint.get("stroke") } else { shape.paint.get("fill") }
+    expect (color else "none").starts_with("#")
+  }
+}

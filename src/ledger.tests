@@ -21,3 +21,9 @@ test "the list has each chamber's number, date and color, in a spot of its own i
     expect count.trim_suffix("s") == "{entries.size} chamber"
   }
 }
+
+test "the key names each season beside its color" {
+  stage = Sample.usual.stages()[0]
+  keys = stage.picture.over.last_items(2).map(key => "{key.shapes[0].fill()} {key.shapes[1].text}")
+  expect keys == ["#a9e2e4 rich season", "#b9b0dd lean season"]
+}

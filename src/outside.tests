@@ -25,6 +25,9 @@ test "each ring and its bands are drawn where the model has them" {
       [outline] = pieces[at].shapes[0].outlines else panic("a ring has one outline")
       expect whorl.is_side_at(start_of(outline), ring.start, lip_bow)
       expect whorl.is_side_at(end_of(outline), ring.end, lip_bow)
+      seam =
+        pieces[at].shapes.first_where(shape => shape.class == "seam") else panic("it has a seam")
+      expect seam.outlines == [[outline[0]]]
       drawn = bands_of(pieces[at])
       expect drawn.size == ring.bands.size
       for number, band in ring.bands {
@@ -117,5 +120,12 @@ test "no shell is drawn ahead of the rim" {
   for stage in each(Sample.all).stages() {
     ahead = whorl_of(stage).spot(1.005 * F64(stage.shell.rim), 0.9, lip_bow)
     expect (stage.picture.outside.sight(ahead)?.kind else "sea") is "sea" | "tentacle"
+  }
+}
+
+test "the backing lies just under the shell" {
+  for stage in each(Sample.all).stages() {
+    outline = of_kind(stage.picture.outside.pieces, "backing")[0].shapes[0].outlines[0]
+    expect whorl_of(stage).is_side_at(end_of(outline), stage.shell.rim, lip_bow)
   }
 }
