@@ -88,7 +88,9 @@ fn draw_label(chamber: Chamber, coil: Coil, zoom: F64) -> Html? {
   height = room.point(0.5, 0.0).distance(room.point(0.5, 1.0))
   length = room.point(0.25, 0.5).distance(room.point(0.75, 0.5)) * 2.0
   pixels = zoom * room.scale()
-  dated_size = min(max(height, length) / 9.5, min(height, length) / 3.5)
+
+  // A date is straight, and has to fit between two curved walls that close in toward the axis.
+  dated_size = min(max(height, length) / 9.5, min(height, length) / 4.2)
   number_size = min(height, length) / 2.2
 
   number = "{chamber.number}"
@@ -103,7 +105,7 @@ fn draw_label(chamber: Chamber, coil: Coil, zoom: F64) -> Html? {
     return none
   }
 
-  middle = room.point(0.5, 0.43, wall_bow)
+  middle = room.point(0.5, 0.47, wall_bow)
   degrees = svg.number(room.upright(if height > length { 0.0 } else { 90.0 }))
   room.place("<g class='label' transform='translate({middle.text()}) rotate({degrees})'>{text}</g>")
 }

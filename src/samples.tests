@@ -1,4 +1,4 @@
-// The shells that the tests look at, which are the usual one and each corner of the options'
+// The shells that the tests look at, which include the usual one and each corner of the options'
 // ranges, and where their parts should be drawn.
 import time { Date }
 import ./calendar { Calendar }
@@ -9,13 +9,14 @@ import ./picture { Curve, Picture }
 import ./shell { Shell }
 import ./svg { Point }
 
-pub table Sample | widening: Widening | tightness: Tightness | calendar: Str {
-  usual          | 3.0                | 70                   | "rich:8m,lean:4m"
-  touching       | 2.0                | 50                   | "rich:1w"
-  slender_open   | 1.2                | 0                    | "lean:1w"
-  slender_tight  | 1.2                | 100                  | "lean:3w,rich:9w"
-  wide_open      | 10.0               | 0                    | "rich:1w,lean:1w"
-  wide_tight     | 10.0               | 100                  | "lean:5m,rich:7m"
+pub table Sample  | widening: Widening | tightness: Tightness | calendar: Str {
+  usual           | 3.0                | 70                   | "rich:8m,lean:4m"
+  touching        | 2.0                | 50                   | "rich:1w"
+  slender_open    | 1.2                | 0                    | "lean:1w"
+  slender_tight   | 1.2                | 100                  | "lean:3w,rich:9w"
+  narrow_chambers | 4.0                | 49                   | "rich:1w"
+  wide_open       | 10.0               | 0                    | "rich:1w,lean:1w"
+  wide_tight      | 10.0               | 100                  | "lean:5m,rich:7m"
 }
 
 // A shell at some age, and the frame that's drawn of it.
