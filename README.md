@@ -41,19 +41,54 @@ The numbers are made up for teaching, to give something like a nautilus.
 These hold in the model (src/shell.stet), for every run of seasons and every coil:
 
 - Growing never changes or removes a ring, its pigment or a chamber that's already there.
-- A week adds one wall if it takes the load over the limit, and none otherwise.
+- A week adds one wall if it takes the load over the limit, and none otherwise. The wall leaves the
+  animal weightless, and the weighing that's kept for the chart is the one that decided on it.
 - No week ends with the load over the limit, or with more lift than weight.
 - The living space is never smaller than the animal.
 - Chambers are numbered from 1 with no gaps. Each has one closing date, the day of its wall, which
   is later than that of the one before.
 - Each pigment band that's still on the shell goes on in the next ring from just where it ended,
   and a new one can only come in over the outer edge.
+- The animal grows by 3% or 1%, a ring adds half as much room again and weighs in proportion to
+  it, and a wall weighs a ninth of what its chamber lifts, each rounded to a whole nanoliter or
+  microgram.
+
+Beyond the model:
+
+- The adult has one ring for each week since hatching, dated that week's last day, and it stops
+  growing in the week that it reaches 700 ml.
+- The weeks that are chosen for frames are in order, with none twice, and end on the last. There
+  are as many as were asked for, up to one for the hatching and each week.
+- The shell that's handed to the film has the weight for each ml that its coil gives. What that
+  weight is for each tightness is only tested.
+- The stretch of the coil that the body is drawn in holds just the animal's volume, and lies
+  between the last wall and the rim.
+
+The proofs are about volumes, weights and dates, and stop where those become shapes or text. They
+don't say that a run finishes, or that it can't panic.
 
 ## What's only tested
-- The pictures, including that a ring, chamber or wall is drawn the same way in later frames, and
-  that the frames and the printed list agree on the dates.
-- Reading the calendar, and finding each week's date and season.
-- The rates of growth and the weights of rings and walls, and the coil's geometry.
+The pictures are tested on seven shells, which include the corners of the options' ranges, at six
+ages each. The tests read each frame's SVG back (src/picture.tests), apply its styles, gradients
+and transforms, and look at what's on top at chosen points. They check that:
+
+- Old shell keeps its shape and color from frame to frame.
+- Rings, bands, chambers and walls are where the model has them, and can be seen, unless a later
+  whorl wraps them. Bands meet at every seam, and no wall covers another chamber.
+- The body is drawn inside the living space, with the head on its front.
+- A label fits in its own chamber, and it and the list beside it have the right number and date.
+- The readout and the chart give the model's numbers, and the ruler is to scale. The chart marks a
+  wall just where the load crosses the limit.
+
+That reader isn't a browser. It stops at any SVG that it doesn't know, so teach it what you add. It
+doesn't blend see-through paint or lay out letters, and no test plays timelapse.svg.
+
+These are only tested too:
+
+- The printed list, against a plain version of the model above, for several coils and calendars.
+- That the saved frames are those of the chosen weeks and options, and agree with the printed list.
+- Reading the calendar, and finding each week's season.
+- The coil's geometry.
 - The options, and saving and removing files.
 
-That each week comes after the last, and that an adult grows no more, is checked at run time.
+That each week comes after the last, and that an adult grows no more, is also checked at run time.
