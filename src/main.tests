@@ -102,6 +102,14 @@ test "a shorter film removes the old one's last frames, and nothing else" with s
   })
 }
 
+test "someone else's picture isn't removed for having a frame's name" with scenarios {
+  with_tool(() => {
+    write_file("out/frame-2024.svg", "<svg><title>A picture frame</title></svg>")
+    expect run_command("out --frames 1").exit_code == 0
+    expect read_file("out/frame-2024.svg") == "<svg><title>A picture frame</title></svg>"
+  })
+}
+
 test "a folder that can't be made is reported" with scenarios {
   with_tool(() => {
     write_file("out", "a file")
