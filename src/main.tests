@@ -1,5 +1,7 @@
 // These tests run the real main on a simulated machine.
-import server/scenarios { read_file, run_command, write_file }
+import file_details
+import io
+import server/scenarios { main_host, read_file, run_command, write_file }
 import ./frame as drawing
 
 fn with_tool(scene: fn()) { scenarios.run(main, autostart: false, scene) }
@@ -107,6 +109,38 @@ test "someone else's picture isn't removed for having a frame's name" with scena
     write_file("out/frame-2024.svg", "<svg><title>A picture frame</title></svg>")
     expect run_command("out --frames 1").exit_code == 0
     expect read_file("out/frame-2024.svg") == "<svg><title>A picture frame</title></svg>"
+  })
+}
+
+// Something that the tool didn't make.
+type Stranger = empty | notes | picture | folder | link_to_frame
+
+fn Stranger.put(self, name: Str) {
+  path: Path = "out/{name}"
+  match self {
+    :empty => io.save(path, "")
+    :notes => io.save(path, "mine ".repeat(100))
+    :picture => io.save(path, `<svg xmlns="http://www.w3.org/2000/svg" viewBox="0 0 1600 1000"/>`)
+    :folder => io.make_folders(path)
+    :link_to_frame => file_details.make_symlink("frame-0001.svg", path)
+  }
+}
+
+fn entry(name: Str) -> io.Entry? {
+  main_host()
+    .run_function(() => io.list("out") catch _ { panic("the folder can be listed") })
+    .first_where(found => found.name == name)
+}
+
+test "whatever the tool didn't make is left alone, unless the film needs its name" with scenarios {
+  stranger = each(Stranger.all)
+  name = each("frame-0000.svg", "frame-0002.svg", "frame-0500.svg", "frame-20270109.svg", "a.svg")
+  with_tool(() => {
+    expect run_command("out --frames 1").exit_code == 0
+    main_host().run_function(() => stranger.put(name) catch e { panic("{e}") })
+    before = entry(name) else panic("it was just put there")
+    expect run_command("out --frames 1").exit_code == 0
+    expect entry(name)?.stat == before.stat
   })
 }
 
