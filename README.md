@@ -12,7 +12,7 @@ Build it with `stet build`, which writes tmp/main. Then:
 
 The first writes nautilus/frame-0001.svg to frame-0120.svg, about 36 MB in all. Open
 nautilus/timelapse.svg in a browser to play them. A run replaces the frames that are in its folder,
-and removes any that are left over from a longer film.
+and removes any of its own that are left over from a longer film.
 
 | Option | Default | Meaning |
 |-|-|-|

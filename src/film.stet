@@ -27,8 +27,15 @@ fn frame_number(name: Str) -> Int? {
   if frame_name(number) == name { number } else { none }
 }
 
+fn holds_frame(path: Path) -> Bool {
+  io.open(path).read_exact(0, frame.opening.size) is some(start) and start == frame.opening.bytes
+}
+
 // Returns how many frames were saved.
 pub fn save(folder: Path, life: Life, adult: Shell, coil: Coil, wanted: FrameCount) -> Int {
+  // Nothing is removed for its name alone.
+  claim before io.remove(removed, _) { holds_frame(removed) returned true }
+
   weeks = frame_weeks(wanted, adult.rings.size)
   io.make_folders(folder)
   var shell = life.hatchling()
@@ -44,9 +51,11 @@ pub fn save(folder: Path, life: Life, adult: Shell, coil: Coil, wanted: FrameCou
   io.save("{folder}/timelapse.svg", player.draw(names).xml(), durable: false)
 
   // A longer film's last frames would make this one end with another shell.
-  for name in io.list_names(folder) {
-    if frame_number(name) is some(number) and number > weeks.size {
-      io.remove("{folder}/{name}", durable: false)
+  for entry in io.list(folder) {
+    path: Path = "{folder}/{entry.name}"
+    is_extra = frame_number(entry.name) is some(number) and number > weeks.size
+    if is_extra and entry.stat.kind == :file and holds_frame(path) {
+      io.remove(path, durable: false)
     }
   }
 

@@ -13,6 +13,10 @@ const style: Html = embed "style.html"
 const outside_middle = Point { x: 330.0, y: 440.0 }
 const cutaway_middle = Point { x: 950.0, y: 440.0 }
 
+// Every frame begins like this, which tells it from someone else's picture.
+pub const opening =
+  "<svg xmlns=\"http://www.w3.org/2000/svg\" viewBox=\"0 0 1600 1000\">\n<title>A shell on "
+
 // The adult only sets the scales, so that they hold still from frame to frame.
 pub fn draw(shell: Shell, adult: Shell, coil: Coil) -> Html {
   camera = Camera.on(shell, adult, coil)
