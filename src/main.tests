@@ -228,3 +228,15 @@ test "each saved frame is the picture of its week, for the options that were giv
     }
   })
 }
+
+test "a run that runs out of room doesn't leave a film of two shells" with scenarios {
+  with_tool(() => {
+    expect run_command("out --frames 2").exit_code == 0
+
+    // There's room for the hatchling's frame, but not for the adult's.
+    main_host().edit_disk(disk => { disk.max_file_size = 100_000 })
+    expect run_command("out --frames 2 --widening 8").exit_code == 1
+    expect frame(1).contains("8 times wider")
+    expect read_file("out/frame-0002.svg") is none and read_file("out/timelapse.svg") is none
+  })
+}
