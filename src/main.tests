@@ -240,3 +240,37 @@ test "a run that runs out of room doesn't leave a film of two shells" with scena
     expect read_file("out/frame-0002.svg") is none and read_file("out/timelapse.svg") is none
   })
 }
+
+// The frames in a folder, and then its player.
+fn film_in(folder: Str) -> List<Text?> {
+  ["frame-0001.svg", "frame-0002.svg", "frame-0003.svg", "timelapse.svg"].map(
+    name => read_file("{folder}/{name}")
+  )
+}
+
+// Whether any of these files is one of that film's.
+fn has_part(files: [Text?], film: [Text?]) -> Bool {
+  for at, file in files {
+    if file is not none and file == film[at] { return true }
+  }
+
+  false
+}
+
+test "whatever fails, two films aren't mixed, and only a whole one has a player" with scenarios {
+  (old_count, new_count) = each((2, 3), (3, 2))
+  options = "--frames {new_count} --calendar rich:1w --widening 8"
+  with_tool(() => {
+    expect run_command("out --frames {old_count} --calendar rich:1w").exit_code == 0
+    expect run_command("fresh {options}").exit_code == 0
+    (earlier, later) = (film_in("out"), film_in("fresh"))
+    result = simulate(() => run_command("out {options}"))
+    left = film_in("out")
+    expect not (has_part(left, earlier) and has_part(left, later))
+    if left[3] is not none { expect left == earlier or left == later }
+    if result.exit_code == 0 { expect left == later }
+
+    expect run_command("out {options}").exit_code == 0
+    expect film_in("out") == later
+  })
+}
