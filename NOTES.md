@@ -13,6 +13,8 @@
 4. Chambers are numbered 1, 2, 3 and so on, and each has exactly one closing date.
 5. The animal stays afloat: no week ends with it over its weight limit.
 6. A pigment band carries on from where the ring before left it.
+7. A folder never holds frames of two films, and has timelapse.svg only when its film is whole.
+8. A file that the tool didn't make is left alone, unless the new film needs its name.
 
 ## Other rules that a user would notice
 - The hatchling is over the weight limit, so chamber 1, the tip, closes on the hatching date.
@@ -27,6 +29,7 @@
   so far ahead that they're hidden until the next wall.
 - A chamber that's drawn too small for its date shows just its number, or nothing. The list beside
   the pictures always has both.
-- The same options always give the same files. A run that's cut short can leave old and new frames
-  mixed, until it's run again.
+- The same options always give the same files.
+- A run removes the old film before it saves the new one. So one that fails or is cut short can leave
+  just some frames, and no timelapse.svg.
 - timelapse.svg takes 20 seconds for a loop however many frames there are, and needs them beside it.

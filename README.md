@@ -11,8 +11,8 @@ Build it with `stet build`, which writes tmp/main. Then:
     tmp/main famine --calendar rich:60m,lean:24m --hatched 1990-06-01 --frames 30
 
 The first writes nautilus/frame-0001.svg to frame-0120.svg, about 36 MB in all. Open
-nautilus/timelapse.svg in a browser to play them. A run replaces the frames that are in its folder,
-and removes any of its own that are left over from a longer film.
+nautilus/timelapse.svg in a browser to play them. A run removes the film that's in its folder, and
+replaces any other file whose name it needs.
 
 | Option | Default | Meaning |
 |-|-|-|

@@ -21,44 +21,52 @@ pub fn frame_weeks(wanted: FrameCount, last_week: Size) -> List<Int> {
 
 fn frame_name(number: Int) -> Text { "frame-{number.zero_pad(4)}.svg" }
 
-// The opposite of `frame_name`.
-fn frame_number(name: Str) -> Int? {
-  number = try (try (try name.strip_prefix("frame-")).strip_suffix(".svg")).to_int()
-  if frame_name(number) == name { number } else { none }
+fn is_frame_name(name: Str) -> Bool {
+  digits = name.trim_prefix("frame-").trim_suffix(".svg")
+  digits.to_int() is some(number) and number >= 1 and frame_name(number) == name
 }
 
 fn holds_frame(path: Path) -> Bool {
   io.open(path).read_exact(0, frame.opening.size) is some(start) and start == frame.opening.bytes
 }
 
-// Returns how many frames were saved.
-pub fn save(folder: Path, life: Life, adult: Shell, coil: Coil, wanted: FrameCount) -> Int {
+fn remove_frames(folder: Path) {
   // Nothing is removed for its name alone.
   claim before io.remove(removed, _) { holds_frame(removed) returned true }
 
+  for entry in io.list(folder) {
+    path: Path = "{folder}/{entry.name}"
+    if is_frame_name(entry.name) and entry.stat.kind == :file and holds_frame(path) {
+      io.remove(path, durable: false)
+    }
+  }
+
+  io.sync(folder)
+}
+
+// Returns how many frames were saved.
+pub fn save(folder: Path, life: Life, adult: Shell, coil: Coil, wanted: FrameCount) -> Int {
+  // The old frames are gone before a new one is saved, so two shells are never mixed.
+  claim before io.save(_, _, _) { remove_frames(folder) returned _ }
+
   weeks = frame_weeks(wanted, adult.rings.size)
   io.make_folders(folder)
+
+  // The player goes first and comes back last, so it's only there for a whole film.
+  player_path: Path = "{folder}/timelapse.svg"
+  io.remove(player_path)
+  remove_frames(folder)
   var shell = life.hatchling()
   for at, week in weeks {
     while shell.rings.size < week {
       life.live_week(edit shell) catch _ { panic("the adult lived through this week") }
     }
 
-    io.save("{folder}/{frame_name(at + 1)}", frame.draw(shell, adult, coil).xml(), durable: false)
+    io.save("{folder}/{frame_name(at + 1)}", frame.draw(shell, adult, coil).xml())
   }
 
   names = List.filled_by(weeks.size, at => frame_name(at + 1))
-  io.save("{folder}/timelapse.svg", player.draw(names).xml(), durable: false)
-
-  // A longer film's last frames would make this one end with another shell.
-  for entry in io.list(folder) {
-    path: Path = "{folder}/{entry.name}"
-    is_extra = frame_number(entry.name) is some(number) and number > weeks.size
-    if is_extra and entry.stat.kind == :file and holds_frame(path) {
-      io.remove(path, durable: false)
-    }
-  }
-
+  io.save(player_path, player.draw(names).xml())
   weeks.size
 }
 
