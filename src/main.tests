@@ -1,7 +1,9 @@
 // These tests run the real main on a simulated machine.
 import file_details
 import io
-import server/scenarios { main_host, read_file, run_command, write_file }
+import server/scenarios {
+  becomes_true, main_host, read_file, run_command, start_command, write_file,
+}
 import ./frame as drawing
 
 fn with_tool(scene: fn()) { scenarios.run(main, autostart: false, scene) }
@@ -272,5 +274,17 @@ test "whatever fails, two films aren't mixed, and only a whole one has a player"
 
     expect run_command("out {options}").exit_code == 0
     expect film_in("out") == later
+  })
+}
+
+test "a run that starts while another is saving doesn't mix its shell in" with scenarios {
+  with_tool(() => {
+    main_host().set_disk_fault(:slow(1s))
+    first = start_command("out --frames 3 --calendar rich:1w")
+    expect becomes_true(1m, () => read_file("out/frame-0001.svg") is not none)
+    second = start_command("out --frames 1 --calendar rich:1w --widening 8")
+    expect first.wait_for_exit(1m) == 0 and second.wait_for_exit(1m) == 0
+    expect frame(1).contains("8 times wider")
+    expect film_in("out").map(file => file is not none) == [true, false, false, true]
   })
 }
