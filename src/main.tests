@@ -2,7 +2,7 @@
 import file_details
 import io
 import server/scenarios {
-  becomes_true, main_host, read_file, run_command, start_command, write_file,
+  becomes_true, check_concurrent, main_host, read_file, run_command, start_command, write_file,
 }
 import ./frame as drawing
 
@@ -286,5 +286,15 @@ test "a run that starts while another is saving doesn't mix its shell in" with s
     expect first.wait_for_exit(1m) == 0 and second.wait_for_exit(1m) == 0
     expect frame(1).contains("8 times wider")
     expect film_in("out").map(file => file is not none) == [true, false, false, true]
+  })
+}
+
+test "two runs at once leave what one after the other would" with scenarios {
+  (first, second) = each((2, 1), (1, 2))
+  with_tool(() => {
+    check_concurrent(
+      "out --frames {first} --calendar rich:1w",
+      "out --frames {second} --calendar rich:1w --widening 8",
+    )
   })
 }
