@@ -32,4 +32,6 @@
 - The same options always give the same files.
 - A run removes the old film before it saves the new one. So one that fails or is cut short can leave
   just some frames, and no timelapse.svg.
+- A run waits for any other that's saving in the same folder, and then replaces its film. On a disk
+  that has no locks it can't, so rule 7 holds there only for one run at a time.
 - timelapse.svg takes 20 seconds for a loop however many frames there are, and needs them beside it.

@@ -44,6 +44,11 @@ fn remove_frames(folder: Path) {
   io.sync(folder)
 }
 
+// Keeps other runs out until the lock is dropped. A disk that has no locks is used without one.
+fn wait_for_turn(folder: Path) -> io.Lock? {
+  io.lock("{folder}/") catch io.Error { reason: :unsupported, .. } { return none }
+}
+
 // Returns how many frames were saved.
 pub fn save(folder: Path, life: Life, adult: Shell, coil: Coil, wanted: FrameCount) -> Int {
   // The old frames are gone before a new one is saved, so two shells are never mixed.
@@ -51,6 +56,7 @@ pub fn save(folder: Path, life: Life, adult: Shell, coil: Coil, wanted: FrameCou
 
   weeks = frame_weeks(wanted, adult.rings.size)
   io.make_folders(folder)
+  _lock = wait_for_turn(folder)
 
   // The player goes first and comes back last, so it's only there for a whole film.
   player_path: Path = "{folder}/timelapse.svg"

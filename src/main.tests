@@ -298,3 +298,11 @@ test "two runs at once leave what one after the other would" with scenarios {
     )
   })
 }
+
+test "a disk that has no locks can still be saved to" with scenarios {
+  with_tool(() => {
+    main_host().edit_disk(disk => { disk.has_flock = false })
+    expect run_command("out --frames 1").exit_code == 0
+    expect frame(1).contains("2029-02-10")
+  })
+}
