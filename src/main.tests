@@ -151,7 +151,7 @@ test "a folder that can't be made is reported" with scenarios {
     write_file("out", "a file")
     result = run_command("out")
     expect result.exit_code == 1 and result.stdout == ""
-    expect result.stderr.contains("couldn't save the frames")
+    expect result.stderr.starts_with("shell-rooms: couldn't save the frames: ")
   })
 }
 
