@@ -11,7 +11,7 @@ import ./film { FrameCount }
 import ./life { Life }
 import ./shell { Shell }
 
-const name = "shell-rooms"
+const name: Literal = "shell-rooms"
 
 // Grows a coiled shell, saves SVG frames of it, and lists its chambers.
 data Options {
