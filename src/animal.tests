@@ -1,4 +1,7 @@
+import math { pi, tau }
 import time { Date }
+import ./calendar { Season }
+import ./picture
 
 test "the rim leaves the animal behind, and a wall brings it forward again" {
   var date = Date { year: 2020, month: 1, day: 1 }
@@ -9,4 +12,38 @@ test "the rim leaves the animal behind, and a wall brings it forward again" {
     shell.grow(date, :rich)
     expect (shell.rim - front(shell) < room_ahead) == (shell.chambers.size > walls)
   }
+}
+
+fn next_week(edit shell: Shell, season: Season) {
+  shell.grow(shell.today.plus_days(7) else panic("that's within a lifetime"), season)
+}
+
+// Points all along the outlines of the head and tentacles, in millimeters from the coil's axis.
+fn head_points(shell: Shell, coil: Coil) -> List<Point> {
+  panel = picture.read("""
+    <svg xmlns="http://www.w3.org/2000/svg" viewBox="0 0 1600 1000"><rect/>
+    <g transform="scale(1)">{draw_head(shell, coil).xml()}</g><g transform="scale(1)"></g>
+    </svg>
+    """).outside
+  curves = panel.pieces[0].shapes.flat_map(shape => shape.outlines.join([]))
+  curves.flat_map(curve => [curve.middle(), curve.to])
+}
+
+// Only an open coil has an inner wall. In the others, the whorl before hides what's behind it.
+fn expect_head_within_walls(shell: Shell, coil: Coil) {
+  neck = F64(shell.sealed + shell.animal)
+  for point in head_points(shell, coil) {
+    ahead = (coil.angle(neck) - point.y.atan2(point.x) + pi).floor_mod(tau) - pi
+    if ahead > coil.turn(neck, F64(shell.rim)) { continue }
+    out = point.x.hypot(point.y) / (coil.radius(neck) * coil.growth(ahead))
+    expect out < 1.0
+    if coil.tightness < 50 { expect out > coil.inner_edge() }
+  }
+}
+
+test "a slender coil's tentacles don't stick through its side" {
+  coil = Coil { widening: 1.7, tightness: 100 }
+  var shell = Shell.hatch(Date { year: 2020, month: 3, day: 1 }, :rich, coil.heaviness())
+  for _ in 0..335 { next_week(edit shell, :rich) }
+  expect_head_within_walls(shell, coil)
 }
