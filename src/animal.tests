@@ -1,6 +1,7 @@
 import math { pi, tau }
 import time { Date }
 import ./calendar { Season }
+import ./coil { Tightness }
 import ./picture
 
 test "the rim leaves the animal behind, and a wall brings it forward again" {
@@ -46,4 +47,21 @@ test "a slender coil's tentacles don't stick through its side" {
   var shell = Shell.hatch(Date { year: 2020, month: 3, day: 1 }, :rich, coil.heaviness())
   for _ in 0..335 { next_week(edit shell, :rich) }
   expect_head_within_walls(shell, coil)
+}
+
+// The widening in hundredths, so that drawn values spread over its range.
+type Hundredths = Int where 120 <= it <= 1000
+
+// A shell is the same shape at every size, and 100 weeks has two sways and at least five walls.
+test "the head only leaves the shell by its opening" (
+  widening: Hundredths,
+  tightness: Tightness,
+  season: Season,
+) {
+  coil = Coil { widening: F64(widening) / 100.0, tightness }
+  var shell = Shell.hatch(Date { year: 2020, month: 3, day: 1 }, season, coil.heaviness())
+  for _ in 0..100 {
+    expect_head_within_walls(shell, coil)
+    next_week(edit shell, season)
+  }
 }
