@@ -61,7 +61,8 @@ fn draw_tentacle(number: Int, week: Int) -> Html {
 }
 
 fn tentacle_side(fan: F64, phase: F64, length: F64, along: F64, side: F64) -> Point {
-  middle = between(38.0, 74.0, fan) + between(-4.0, 22.0, fan) * along * along
+  // They lean inward, since a slender coil's outer wall curves across their path.
+  middle = between(38.0, 74.0, fan) + between(-14.0, 10.0, fan) * along * along
   sway = 5.0 * along * (phase + 4.5 * along).sin()
   Point { x: 46.0 + length * along, y: middle + sway + side * 3.4 * (1.0 - along * along) }
 }

@@ -27,7 +27,7 @@ fn head_points(shell: Shell, coil: Coil) -> List<Point> {
     </svg>
     """).outside
   curves = panel.pieces[0].shapes.flat_map(shape => shape.outlines.join([]))
-  curves.flat_map(curve => [curve.middle(), curve.to])
+  curves.flat_map(curve => List.filled_by(9, step => curve.at(F64(step) / 8.0)))
 }
 
 // Only an open coil has an inner wall. In the others, the whorl before hides what's behind it.
@@ -49,19 +49,27 @@ test "a slender coil's tentacles don't stick through its side" {
   expect_head_within_walls(shell, coil)
 }
 
-// The widening in hundredths, so that drawn values spread over its range.
-type Hundredths = Int where 120 <= it <= 1000
-
 // A shell is the same shape at every size, and 100 weeks has two sways and at least five walls.
-test "the head only leaves the shell by its opening" (
-  widening: Hundredths,
-  tightness: Tightness,
-  season: Season,
-) {
-  coil = Coil { widening: F64(widening) / 100.0, tightness }
+fn expect_head_stays_within_walls(coil: Coil, season: Season) {
   var shell = Shell.hatch(Date { year: 2020, month: 3, day: 1 }, season, coil.heaviness())
   for _ in 0..100 {
     expect_head_within_walls(shell, coil)
     next_week(edit shell, season)
   }
+}
+
+// The widening in hundredths, so that drawn values spread over its range.
+type Hundredths = Int where 120 <= it <= 1000
+
+test "the head only leaves the shell by its opening" (
+  widening: Hundredths,
+  tightness: Tightness,
+  season: Season,
+) {
+  expect_head_stays_within_walls(Coil { widening: F64(widening) / 100.0, tightness }, season)
+}
+
+test "the head clears the walls where they come closest" {
+  coil = Coil { widening: each(1.2, 1.7, 2.0, 6.0, 10.0), tightness: each(0, 50, 100) }
+  expect_head_stays_within_walls(coil, each(Season.all))
 }

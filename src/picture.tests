@@ -137,6 +137,14 @@ fn Curve.crossings(self, point: Point, halvings: Int = 30) -> Int {
 
 pub fn Curve.middle(self) -> Point { halfway(halfway(@from, @control), halfway(@control, @to)) }
 
+pub fn Curve.at(self, share: F64) -> Point {
+  (from, control, to) = ((1.0 - share).powi(2), 2.0 * share * (1.0 - share), share.powi(2))
+  Point {
+    x: from * @from.x + control * @control.x + to * @to.x,
+    y: from * @from.y + control * @control.y + to * @to.y,
+  }
+}
+
 fn halfway(a: Point, b: Point) -> Point { Point { x: (a.x + b.x) / 2.0, y: (a.y + b.y) / 2.0 } }
 
 fn parse_elements(source: Str) -> Element {
