@@ -20,6 +20,7 @@ pub fn Life.live_week(self, edit shell: Shell) {
 
 pub fn Life.adult(self) -> Shell {
   // It stops growing in the week that it reaches 700 ml.
+  claim before Shell.grow(growing, _, _) { growing.animal < 700_000_000 }
   claim if succeeds {
     700_000_000 <= result.animal < 721_000_000 and result.heaviness == @heaviness
   }

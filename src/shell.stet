@@ -124,6 +124,7 @@ pub fn Shell.hatch(date: Date, season: Season, heaviness: Heaviness) -> Shell {
   claim result.chambers.size == 1 and result.chambers[0].closed == date
   claim result.tube_weight + result.animal / 20 > weight_limit(result.animal, season)
   claim result.sealed == result.tube_weight + result.wall_weight + result.animal / 20
+  claim result.chambers[0].wall_weight == result.sealed / 9
   claim result.today == date and result.season == season and result.chambers[0].season == season
   claim result.animal == 14_000 and result.heaviness == heaviness and result.rings.is_empty()
 
