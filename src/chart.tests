@@ -77,6 +77,14 @@ test "the load drops to nothing, with a dot, just where it has crossed the limit
   }
 }
 
+test "the seasons' stripes are behind the lines and dots" {
+  stage = Sample.usual.stages().last() else panic("there's an adult")
+  var layers = stage.picture.over.map(piece => piece.kind)
+  layers.retain(kind => kind is "season" | "limit" | "load" | "closing")
+  layers.dedup()
+  expect layers == ["season", "limit", "load", "closing"]
+}
+
 test "a year is marked where its first week begins" {
   stage = Sample.usual.stages().last() else panic("there's an adult")
   ends = week_ends(drawn(stage, "load")[0])

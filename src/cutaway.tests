@@ -37,6 +37,25 @@ test "each chamber is drawn where the model has it, and can be seen in its seaso
   }
 }
 
+// These are see-through, so `seen` looks past them.
+test "a chamber's shading and its thin siphuncle lie on top of its gas" {
+  for stage in each(Sample.all).stages() {
+    whorl = whorl_of(stage)
+    for at, room in of_kind(stage.picture.cutaway.pieces, "chamber") {
+      chamber = stage.shell.chambers[at]
+      [gas, .., thread] = room.shapes else panic("a chamber has gas and a siphuncle")
+      expect room.shapes.size == if at == 0 { 2 } else { 3 }
+      if at > 0 {
+        expect room.shapes[1].outlines == gas.outlines and room.shapes[1].fill().contains("hollow")
+      }
+
+      expect thread.class == "siphuncle"
+      expect whorl.is_side_at(start_of(thread.outlines[0]), chamber.start, wall_bow, 0.86, 0.875)
+      expect whorl.is_side_at(end_of(thread.outlines[0]), chamber.end, wall_bow, 0.86, 0.875)
+    }
+  }
+}
+
 test "each wall can be seen at the end of its own chamber, and covers no other" {
   for stage in each(Sample.all).stages() {
     (whorl, walls) = (whorl_of(stage), drawn(stage, "wall"))
