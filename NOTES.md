@@ -5,6 +5,12 @@
   is an adult, so a lean calendar gives a longer life and not a smaller shell.
 - In a tight coil, a new whorl wraps an older one and hides it from outside. That's taken to be
   allowed by "never changes shape or color", and so is a camera that pulls back as the shell grows.
+- It asks for a cutaway "with dated chambers". At a widening of about 1.3 or less, or 5 or more with
+  a lean calendar, even the adult's chambers can all be too narrow for a date, so the dates are only
+  in the list. At 1.2 with tightness 0 none has its number either. Should the range be narrower, or
+  labels go outside the shell?
+- It doesn't say what to do with a folder that's in use. Someone else's timelapse.svg, or their
+  frame-0001.svg, is replaced without asking. Should the run be refused instead?
 
 ## Rules that must always hold
 1. Shell that's already laid down never changes shape or color.
@@ -22,7 +28,7 @@
   which it closed.
 - A season's end is found by adding all the months so far to the hatching date, and then all the
   weeks. If that month is too short for the day, its last day is used.
-- Widening changes the shape, but not the dates or volumes. Its range is what can be drawn legibly.
+- Widening changes the shape, but not the dates or volumes.
 - A hatching date is refused if the animal would still be growing after the year 9999.
 - The shell never turns on the screen, so the animal goes around it, and is sometimes upside down.
 - The head and tentacles aren't counted in the animal's volume. In a slender coil, the rim can get

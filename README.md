@@ -22,7 +22,11 @@ replaces any other file whose name it needs.
 | `--hatched` | 2020-03-01 | The day that the animal hatches. |
 | `--frames` | 120 | How many frames, up to one for each week. With 1, it's just the adult. |
 
-It exits with 2 for a wrong option, and with 1 if it can't save the frames.
+It exits with 2 for a wrong option, with 1 if it can't save the frames, and with 101 if it saved
+them but can't print the list.
+
+A browser holds every frame in memory to play them. Chromium takes about 1 GB for the usual 120, and
+3.5 GB for 468.
 
 ## The model
 The numbers are made up for teaching, to give something like a nautilus.
@@ -63,6 +67,9 @@ Beyond the model:
   weight is for each tightness is only tested.
 - The stretch of the coil that the body is drawn in holds just the animal's volume, and lies
   between the last wall and the rim.
+- No new frame is saved until the step that removes the old ones has finished, and that step only
+  removes a file after checking its contents. That the check knows a frame from another file, and
+  that every old frame is found, are only tested.
 
 The proofs are about volumes, weights and dates, and stop where those become shapes or text. They
 don't say that a run finishes, or that it can't panic.
@@ -75,7 +82,8 @@ and transforms, and look at what's on top at chosen points. They check that:
 - Old shell keeps its shape and color from frame to frame.
 - Rings, bands, chambers and walls are where the model has them, and can be seen, unless a later
   whorl wraps them. Bands meet at every seam, and no wall covers another chamber.
-- The body is drawn inside the living space, with the head on its front.
+- The body is drawn inside the living space, with the head on its front. The head and tentacles only
+  leave the shell by its opening, which is also tested on coils drawn from the whole range.
 - A label fits in its own chamber, and it and the list beside it have the right number and date.
 - The readout and the chart give the model's numbers, and the ruler is to scale. The chart marks a
   wall just where the load crosses the limit.
@@ -90,5 +98,6 @@ These are only tested too:
 - Reading the calendar, and finding each week's season.
 - The coil's geometry.
 - The options, and saving and removing files.
+- That a kill, a power cut, a failing disk or a second run never leaves two films mixed.
 
 That each week comes after the last, and that an adult grows no more, is also checked at run time.
