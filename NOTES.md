@@ -1,10 +1,6 @@
 # Notes
 
 ## Open questions about the spec
-- It doesn't say when the growing stops. Here the time-lapse runs from hatching until the animal
-  is an adult, so a lean calendar gives a longer life and not a smaller shell.
-- In a tight coil, a new whorl wraps an older one and hides it from outside. That's taken to be
-  allowed by "never changes shape or color", and so is a camera that pulls back as the shell grows.
 - It asks for a cutaway "with dated chambers". At a widening of about 1.3 or less, or 5 or more with
   a lean calendar, even the adult's chambers can all be too narrow for a date, so the dates are only
   in the list. At 1.2 with tightness 0 none has its number either. Should the range be narrower, or
@@ -21,8 +17,14 @@
 6. A pigment band carries on from where the ring before left it.
 7. A folder never holds frames of two films, and has timelapse.svg only when its film is whole.
 8. A file that the tool didn't make is left alone, unless the new film needs its name.
+9. timelapse.svg shows its frames whole and in order. All but the last share 16 seconds equally, the
+   last rests for 4, and then it repeats.
 
 ## Other rules that a user would notice
+- The time-lapse runs from hatching until the animal is an adult, so a lean calendar gives a longer
+  life and not a smaller shell.
+- In a tight coil, a new whorl wraps an older one and hides it from outside, and the camera pulls
+  back as the shell grows. Neither counts as a change under rule 1.
 - The hatchling is over the weight limit, so chamber 1, the tip, closes on the hatching date.
 - A week takes its date and its season from its last day. A chamber has the color of the season in
   which it closed.
@@ -32,7 +34,7 @@
 - A hatching date is refused if the animal would still be growing after the year 9999.
 - The shell never turns on the screen, so the animal goes around it, and is sometimes upside down.
 - The head and tentacles aren't counted in the animal's volume. In a slender coil, the rim can get
-  so far ahead that they're hidden until the next wall.
+  so far ahead that they're hidden for some weeks, until the next wall.
 - A chamber that's drawn too small for its date shows just its number, or nothing. The list beside
   the pictures always has both.
 - The same options always give the same files.
@@ -40,4 +42,4 @@
   just some frames, and no timelapse.svg.
 - A run waits for any other that's saving in the same folder, and then replaces its film. On a disk
   that has no locks it can't, so rule 7 holds there only for one run at a time.
-- timelapse.svg takes 20 seconds for a loop however many frames there are, and needs them beside it.
+- timelapse.svg shows every frame that's saved, however many there are, and needs them beside it.
