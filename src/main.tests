@@ -2,7 +2,8 @@
 import file_details
 import io
 import server/scenarios {
-  becomes_true, check_concurrent, main_host, read_file, run_command, start_command, write_file,
+  CommandResult, becomes_true, check_concurrent, main_host, read_file, run_command, start_command,
+  write_file,
 }
 import ./frame as drawing
 
@@ -111,6 +112,38 @@ test "someone else's picture isn't removed for having a frame's name" with scena
     write_file("out/frame-2024.svg", "<svg><title>A picture frame</title></svg>")
     expect run_command("out --frames 1").exit_code == 0
     expect read_file("out/frame-2024.svg") == "<svg><title>A picture frame</title></svg>"
+  })
+}
+
+const jellyfish = "<svg xmlns=\"http://www.w3.org/2000/svg\"><title>Our jellyfish</title></svg>\n"
+
+fn refusal(path: Str) -> CommandResult {
+  CommandResult {
+    exit_code: 1,
+    stderr: "shell-rooms: {path} wasn't made by this tool, so move it or choose another folder\n",
+  }
+}
+
+test "someone else's player and first frame aren't replaced" with scenarios {
+  paths = ["out/timelapse.svg", "out/frame-0001.svg"]
+  with_tool(() => {
+    for path in paths { write_file(path, jellyfish) }
+    expect run_command("out --frames 1") == refusal("out/timelapse.svg")
+    for path in paths { expect read_file(path) == jellyfish }
+  })
+}
+
+test "a run is refused for the lowest frame that it needs, and not for one past its last"
+    with scenarios {
+  with_tool(() => {
+    write_file("out/frame-0002.svg", "")
+    write_file("out/frame-0003.svg", jellyfish)
+    expect run_command("out --frames 3") == refusal("out/frame-0002.svg")
+    expect run_command("out --frames 1").exit_code == 0
+    before = film_in("out")
+    expect before[1] == "" and before[2] == jellyfish
+    expect run_command("out --frames 2") == refusal("out/frame-0002.svg")
+    expect film_in("out") == before
   })
 }
 
