@@ -13,6 +13,10 @@ import ./shell { Shell }
 
 const name: Literal = "shell-rooms"
 
+// Nothing is removed without a look inside it, and nothing is ever saved over.
+claim before io.remove(removed, _) { film.holds_frame(removed) returned true }
+claim before io.save(_, _, _) { false }
+
 // Grows a coiled shell, saves SVG frames of it, and lists its chambers.
 data Options {
   // where to save the frames, in place of any that are there

@@ -1,6 +1,7 @@
 // These tests run the real main on a simulated machine.
 import file_details
 import io
+import sim
 import server/scenarios {
   CommandResult, becomes_true, check_concurrent, main_host, read_file, run_command, start_command,
   write_file,
@@ -148,7 +149,16 @@ test "a run is refused for the lowest frame that it needs, and not for one past 
 }
 
 // Something that the tool didn't make.
-type Stranger = empty | notes | picture | folder | link_to_frame
+type Stranger =
+  | empty
+  | notes
+  | picture
+  | lookalike
+  | folder
+  | pipe
+  | link_to_frame
+  | link_to_player
+  | broken_link
 
 fn Stranger.put(self, name: Str) {
   path: Path = "out/{name}"
@@ -156,16 +166,27 @@ fn Stranger.put(self, name: Str) {
     :empty => io.save(path, "")
     :notes => io.save(path, "mine ".repeat(100))
     :picture => io.save(path, `<svg xmlns="http://www.w3.org/2000/svg" viewBox="0 0 1600 1000"/>`)
+    :lookalike => io.save(path, lookalike(name))
     :folder => io.make_folders(path)
+    :pipe => file_details.make_pipe(path, 0o644)
     :link_to_frame => file_details.make_symlink("frame-0001.svg", path)
+    :link_to_player => file_details.make_symlink("timelapse.svg", path)
+    :broken_link => file_details.make_symlink("gone.svg", path)
   }
 }
 
-fn entry(name: Str) -> io.Entry? {
-  main_host()
-    .run_function(() => io.list("out") catch _ { panic("the folder can be listed") })
-    .first_where(found => found.name == name)
+// It's like the tool's own file of that name as far as the title.
+fn lookalike(name: Str) -> Text {
+  style = if name == "timelapse.svg" { ` style="background: #061521"` } else { "" }
+  `<svg xmlns="http://www.w3.org/2000/svg" viewBox="0 0 1600 1000"`
+    + "{style}>\n<title>A shell of my own</title>\n</svg>\n"
 }
+
+fn entries() -> List<io.Entry> {
+  main_host().run_function(() => io.list("out") catch _ { panic("the folder can be listed") })
+}
+
+fn entry(name: Str) -> io.Entry? { entries().first_where(found => found.name == name) }
 
 test "whatever the tool didn't make is left alone, unless the film needs its name" with scenarios {
   stranger = each(Stranger.all)
@@ -176,6 +197,80 @@ test "whatever the tool didn't make is left alone, unless the film needs its nam
     before = entry(name) else panic("it was just put there")
     expect run_command("out --frames 1").exit_code == 0
     expect entry(name)?.stat == before.stat
+  })
+}
+
+// The names that a film may need, in the order that they're reported.
+const film_names = ["timelapse.svg", "frame-0001.svg", "frame-0002.svg", "frame-0003.svg"]
+
+type FilmName = Int where 0 <= it <= 3
+type ShortFilm = Int where 1 <= it <= 3
+
+// A file that's changed or replaced has another stat.
+fn expect_spared(old_count: ShortFilm?, strangers: [(FilmName, Stranger)], count: ShortFilm) {
+  with_tool(() => {
+    if old_count is some(frames) {
+      expect run_command("out --frames {frames} --calendar rich:1w").exit_code == 0
+    }
+
+    main_host().run_function(() => {
+      {
+        io.make_folders("out")
+        for (at, stranger) in strangers {
+          io.remove("out/{film_names[at]}")
+          stranger.put(film_names[at])
+        }
+      } catch e {
+        panic("{e}")
+      }
+    })
+
+    before = entries()
+    theirs = before.filter(found => strangers.any(((at, _)) => film_names[at] == found.name))
+    result = run_command("out --frames {count} --calendar rich:1w --widening 8")
+    if strangers.map(((at, _)) => at).min() is some(first) and first <= count {
+      expect result == refusal("out/{film_names[first]}") and entries() == before
+    } else {
+      expect result.exit_code == 0 and frame(count).contains("8 times wider")
+      expect entries().size == count + 1 + theirs.size
+      for found in theirs { expect entry(found.name) == found }
+    }
+  })
+}
+
+test "anything else that has a film's name stops the run, and the old film stays" with scenarios {
+  expect_spared(2, [(each(0..=3), each(Stranger.all))], 3)
+}
+
+test "a run is refused just when a name that it needs is taken, and spares the rest" (
+  old_count: ShortFilm?,
+  strangers: [(FilmName, Stranger)],
+  count: ShortFilm,
+) with scenarios {
+  expect_spared(old_count, strangers, count)
+}
+
+test "a file that arrives while the film is being saved isn't replaced" with scenarios {
+  path = each("out/frame-0001.svg", "out/timelapse.svg")
+  with_tool(() => {
+    operation = each(1..=80)
+    (result, was_free) = sim.pause_at_file_operation(
+      operation,
+      1m,
+      () => run_command("out --frames 1 --calendar rich:1w"),
+      _ => {
+        if read_file(path) is not none { return false }
+        write_file(path, jellyfish)
+        true
+      },
+    )
+
+    if operation == 80 { expect was_free is none }  // So no operation was left out.
+    if was_free == true {
+      expect read_file(path) == jellyfish and result.exit_code == 1 and result.stdout == ""
+    } else {
+      expect result.exit_code == 0
+    }
   })
 }
 
