@@ -5,8 +5,6 @@
   a lean calendar, even the adult's chambers can all be too narrow for a date, so the dates are only
   in the list. At 1.2 with tightness 0 none has its number either. Should the range be narrower, or
   labels go outside the shell?
-- It doesn't say what to do with a folder that's in use. Someone else's timelapse.svg, or their
-  frame-0001.svg, is replaced without asking. Should the run be refused instead?
 
 ## Rules that must always hold
 1. Shell that's already laid down never changes shape or color.
@@ -16,7 +14,8 @@
 5. The animal stays afloat: no week ends with it over its weight limit.
 6. A pigment band carries on from where the ring before left it.
 7. A folder never holds frames of two films, and has timelapse.svg only when its film is whole.
-8. A file that the tool didn't make is left alone, unless the new film needs its name.
+8. A run never changes or removes anything that the tool didn't make, and a refused run changes
+   nothing.
 9. timelapse.svg shows its frames whole and in order. All but the last share 16 seconds equally, the
    last rests for 4, and then it repeats.
 
@@ -39,7 +38,11 @@
   the pictures always has both.
 - The same options always give the same files.
 - A run removes the old film before it saves the new one. So one that fails or is cut short can leave
-  just some frames, and no timelapse.svg.
+  just some frames, and no timelapse.svg. What it leaves never causes a refusal.
+- A file that has a needed name is also refused if it can't be read, or if it's a frame that's named
+  timelapse.svg, or a player that's named as a frame.
+- If someone takes a needed name while a run is saving, their file stays. The run then fails as it
+  would on a full disk, with the old film already gone.
 - A run waits for any other that's saving in the same folder, and then replaces its film. On a disk
   that has no locks it can't, so rule 7 holds there only for one run at a time.
 - timelapse.svg shows every frame that's saved, however many there are, and needs them beside it.

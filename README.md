@@ -11,8 +11,14 @@ Build it with `stet build`, which writes tmp/main. Then:
     tmp/main famine --calendar rich:60m,lean:24m --hatched 1990-06-01 --frames 30
 
 The first writes nautilus/frame-0001.svg to frame-0120.svg, about 36 MB in all. Open
-nautilus/timelapse.svg in a browser to play them. A run removes the film that's in its folder, and
-replaces any other file whose name it needs.
+nautilus/timelapse.svg in a browser to play them.
+
+A run replaces the film that's in its folder. It needs the name timelapse.svg, and those of the frames
+that it will save. If one is taken by something that the tool didn't make, even an empty file, a
+folder or a link, the run is refused and changes nothing. It names timelapse.svg if that's taken, and
+otherwise the lowest such frame. A plain file counts as the tool's if it begins as its frames do or,
+for timelapse.svg, as its player does. So a frame that you've retouched can still be replaced or
+removed: keep it under another name.
 
 | Option | Default | Meaning |
 |-|-|-|
@@ -22,8 +28,8 @@ replaces any other file whose name it needs.
 | `--hatched` | 2020-03-01 | The day that the animal hatches. |
 | `--frames` | 120 | How many frames, up to one for each week. With 1, it's just the adult. |
 
-It exits with 2 for a wrong option, with 1 if it can't save the frames, and with 101 if it saved
-them but can't print the list.
+It exits with 2 for a wrong option, with 1 if it's refused or can't save the frames, and with 101 if
+it saved them but can't print the list.
 
 A browser holds every frame in memory to play them. Chromium takes about 1 GB for the usual 120, and
 3.5 GB for 468.
@@ -67,9 +73,11 @@ Beyond the model:
   weight is for each tightness is only tested.
 - The stretch of the coil that the body is drawn in holds just the animal's volume, and lies
   between the last wall and the rim.
-- No new frame is saved until the step that removes the old ones has finished, and that step only
-  removes a file after checking its contents. That the check knows a frame from another file, and
-  that every old frame is found, are only tested.
+- A file is only removed after a check has said that it's the tool's, and files are only saved by
+  calls that won't replace anything. That the check knows the tool's files from others is only tested.
+- Nothing is removed or saved until the check of the film's names has passed, and nothing is saved
+  until the step that removes the old film has finished. That those two find every name that's taken,
+  and every old frame, is only tested.
 
 The proofs are about volumes, weights and dates, and stop where those become shapes or text. They
 don't say that a run finishes, or that it can't panic.
@@ -98,6 +106,10 @@ These are only tested too:
 - Reading the calendar, and finding each week's season.
 - The coil's geometry.
 - The options, and saving and removing files.
-- That a kill, a power cut, a failing disk or a second run never leaves two films mixed.
+- That a kill, a power cut, a failing disk or a second run never leaves two films mixed, or causes
+  a refusal.
+
+Checking a file and removing it are two steps. So if another program saves over one of the old film's
+files in the instant between them, what it saved is lost.
 
 That each week comes after the last, and that an adult grows no more, is also checked at run time.

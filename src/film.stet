@@ -1,4 +1,5 @@
 // Chooses the weeks that get a frame, and saves the frames in a folder.
+import file_details
 import io
 import ./coil { Coil }
 import ./frame
@@ -7,6 +8,11 @@ import ./player
 import ./shell { Shell }
 
 pub type FrameCount = Int where it >= 1
+
+// Something that this tool didn't make has a name that the film needs.
+pub data NameTaken { name: Text }
+
+const player_name = "timelapse.svg"
 
 // Spreads the frames evenly from hatching to the last week, with no week shown twice.
 pub fn frame_weeks(wanted: FrameCount, last_week: Size) -> List<Int> {
@@ -26,22 +32,55 @@ fn is_frame_name(name: Str) -> Bool {
   digits.to_int() is some(number) and number >= 1 and frame_name(number) == name
 }
 
-fn holds_frame(path: Path) -> Bool {
-  io.open(path).read_exact(0, frame.opening.size) is some(start) and start == frame.opening.bytes
+// What the tool's own file of this name begins with.
+fn opening_of(name: Str) -> Str {
+  if name == player_name { player.opening } else { frame.opening }
 }
 
-fn remove_frames(folder: Path) {
-  // Nothing is removed for its name alone.
-  claim before io.remove(removed, _) { holds_frame(removed) returned true }
+// A link isn't the tool's, whatever it leads to.
+fn is_own(path: Path, opening: Str) -> Bool {
+  file_details.metadata(path, follow: false)?.kind == :file
+    and io.open(path).read_exact(0, opening.size) is some(start)
+    and start == opening.bytes
+}
 
-  for entry in io.list(folder) {
-    path: Path = "{folder}/{entry.name}"
-    if is_frame_name(entry.name) and entry.stat.kind == :file and holds_frame(path) {
-      io.remove(path, durable: false)
-    }
+// Fails at the first name that's taken. Each is looked up, and not sought in a listing, since a
+// disk may ignore case.
+fn check_names(folder: Path, names: [Text]) {
+  for name in names {
+    path: Path = "{folder}/{name}"
+    if file_details.metadata(path, follow: false) is none { continue }
+    can_replace = is_own(path, opening_of(name)) catch io.Error { reason: :denied, .. } { false }
+    if not can_replace { fail NameTaken { name } }
+  }
+}
+
+fn remove_own(folder: Path, names: [Text]) {
+  for name in names {
+    path: Path = "{folder}/{name}"
+    if is_own(path, opening_of(name)) { io.remove(path, durable: false) }
   }
 
   io.sync(folder)
+}
+
+// The player goes first and comes back last, so it's only there for a whole film.
+fn remove_film(folder: Path, needed: [Text]) {
+  remove_own(folder, [player_name])
+
+  // On a disk that ignores case, a needed name may be listed in other letters.
+  remove_own(folder, io.list_names(folder).filter(name => is_frame_name(name)) + needed)
+}
+
+// Fails if anything has taken the name since it was checked.
+fn save_new(folder: Path, name: Str, contents: Str) {
+  path: Path = "{folder}/{name}"
+  io.save_new(path, contents, wait: 0s) catch io.Error { reason: :busy, .. } {
+    // On a disk that has no locks, what a killed save leaves would keep the name busy for good.
+    draft: Path = "{folder}/.{name}.{Random.below(1_000_000_000)}"
+    io.save_new(draft, contents)
+    io.rename_new(draft, path)
+  }
 }
 
 // Keeps other runs out until the lock is dropped. A disk that has no locks is used without one.
@@ -51,28 +90,29 @@ fn wait_for_turn(folder: Path) -> io.Lock? {
 
 // Returns how many frames were saved.
 pub fn save(folder: Path, life: Life, adult: Shell, coil: Coil, wanted: FrameCount) -> Int {
+  // A refused run removes and saves nothing.
+  claim before io.remove(_, _) { check_names(folder) returned _ }
+  claim before io.save_new(_, _, _) { check_names(folder) returned _ }
+
   // The old frames are gone before a new one is saved, so two shells are never mixed.
-  claim before io.save(_, _, _) { remove_frames(folder) returned _ }
+  claim before io.save_new(_, _, _) { remove_film(folder) returned _ }
 
   weeks = frame_weeks(wanted, adult.rings.size)
+  names = List.filled_by(weeks.size, at => frame_name(at + 1))
   io.make_folders(folder)
   _lock = wait_for_turn(folder)
-
-  // The player goes first and comes back last, so it's only there for a whole film.
-  player_path: Path = "{folder}/timelapse.svg"
-  io.remove(player_path)
-  remove_frames(folder)
+  check_names(folder, [player_name] + names)
+  remove_film(folder, names)
   var shell = life.hatchling()
   for at, week in weeks {
     while shell.rings.size < week {
       life.live_week(edit shell) catch _ { panic("the adult lived through this week") }
     }
 
-    io.save("{folder}/{frame_name(at + 1)}", frame.draw(shell, adult, coil).xml())
+    save_new(folder, names[at], frame.draw(shell, adult, coil).xml())
   }
 
-  names = List.filled_by(weeks.size, at => frame_name(at + 1))
-  io.save(player_path, player.draw(names).xml())
+  save_new(folder, player_name, player.draw(names).xml())
   weeks.size
 }
 

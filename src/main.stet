@@ -4,6 +4,7 @@
 // closed.
 import cli
 import io
+import system
 import time { Date }
 import ./calendar { Calendar }
 import ./coil { Coil, Tightness, Widening }
@@ -13,13 +14,22 @@ import ./shell { Shell }
 
 const name: Literal = "shell-rooms"
 
-// Nothing is removed without a look inside it, and nothing is ever saved over.
-claim before io.remove(removed, _) { film.holds_frame(removed) returned true }
-claim before io.save(_, _, _) { false }
+// Nothing is removed without a look inside it, and no other call can replace or change a file.
+claim before io.remove(removed, _) { film.is_own(removed) returned true }
+
+claim never uses files except [
+  files.read,
+  io.make_folders,
+  io.lock,
+  io.sync,
+  io.remove,
+  io.save_new,
+  io.rename_new,
+]
 
 // Grows a coiled shell, saves SVG frames of it, and lists its chambers.
 data Options {
-  // where to save the frames, in place of any that are there
+  // where to save the frames, in place of any that this tool saved there
   folder: cli.File,
   // how many times wider the shell gets in each turn, from 1.2 to 10
   widening: Widening = 3.0,
@@ -51,6 +61,11 @@ fn chamber_list(shell: Shell) -> Text {
   list
 }
 
+fn name_taken(folder: Str, file: Str) -> LogLine {
+  path = system.unquoted_line("{folder.trim_suffix("/")}/{file}")
+  "{name}: {path} wasn't made by this tool, so move it or choose another folder"
+}
+
 fn main() -> u8 {
   // The shell that's filmed weighs what its coil should.
   claim before film.save(_, filmed, grown, shape, _) {
@@ -67,7 +82,10 @@ fn main() -> u8 {
   }
 
   saved = film.save(options.folder.path(), life, adult, coil, options.frames) catch e {
-    return io.report(1, "{name}: couldn't save the frames: {e}")
+    return match e {
+      film.NameTaken(taken) => io.report(1, name_taken(options.folder.text(), taken.name))
+      io.Error(problem) => io.report(1, "{name}: couldn't save the frames: {problem}")
+    }
   }
 
   Console.print(chamber_list(adult).trim_end())

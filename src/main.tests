@@ -250,6 +250,51 @@ test "a run is refused just when a name that it needs is taken, and spares the r
   expect_spared(old_count, strangers, count)
 }
 
+test "a refusal gives the folder as it was typed, with one slash after it" with scenarios {
+  folder = each("große:films", "große:films/")
+  with_tool(() => {
+    write_file("große:films/timelapse.svg", jellyfish)
+    expect run_command(folder) == refusal("große:films/timelapse.svg")
+  })
+}
+
+test "a name that's taken in other letters, or by a file that can't be read, is refused"
+    with scenarios {
+  (file, mode) = each(("TimeLapse.SVG", 0o644), ("timelapse.svg", 0))
+  with_tool(() => {
+    main_host().edit_disk(disk => { disk.ignores_case = true })
+    write_file("out/{file}", jellyfish)
+    main_host().run_function(() => file_details.chmod("out/{file}", mode) catch e { panic("{e}") })
+    before = entries()
+    expect run_command("out") == refusal("out/timelapse.svg") and entries() == before
+  })
+}
+
+test "a frame that's been renamed to other letters is still replaced" with scenarios {
+  with_tool(() => {
+    main_host().edit_disk(disk => { disk.ignores_case = true })
+    write_file("out/Frame-0001.svg", drawing.opening)
+    expect run_command("out --frames 1").exit_code == 0 and frame(1).contains("2029-02-10")
+  })
+}
+
+// These beginnings are written out, so that films that are already saved stay the tool's.
+test "a file that begins as the tool's own is replaced, whatever follows" with scenarios {
+  top = `<svg xmlns="http://www.w3.org/2000/svg" viewBox="0 0 1600 1000"`
+  old_frame = top + ">\n<title>A shell on 1990-06-01</title>retouched"
+  old_player = top + " style=\"background: #061521\">\n<title>A shell adds rooms</title>retouched"
+  with_tool(() => {
+    write_file("out/timelapse.svg", old_frame)
+    write_file("out/frame-0001.svg", old_player)
+    expect run_command("out --frames 1") == refusal("out/timelapse.svg")
+    write_file("out/timelapse.svg", old_player)
+    expect run_command("out --frames 1") == refusal("out/frame-0001.svg")
+    write_file("out/frame-0001.svg", old_frame)
+    expect run_command("out --frames 1").exit_code == 0
+    expect run_command("fresh --frames 1").exit_code == 0 and film_in("out") == film_in("fresh")
+  })
+}
+
 test "a file that arrives while the film is being saved isn't replaced" with scenarios {
   path = each("out/frame-0001.svg", "out/timelapse.svg")
   with_tool(() => {

@@ -6,6 +6,12 @@ import markup
 const keyframes: Html =
   "<style>@keyframes roll \{ 80%, 100% \{ transform: translateX(var(--end)) } }</style>"
 
+// Every player begins like this, which tells it from someone else's picture.
+pub const opening = """
+  <svg xmlns="http://www.w3.org/2000/svg" viewBox="0 0 1600 1000" style="background: #061521">
+  <title>A shell adds rooms</title>
+  """
+
 pub fn draw(frame_names: [Text]) -> Html {
   require not frame_names.is_empty()
 

@@ -10,4 +10,19 @@ test "$(ls film/frame-*.svg | wc -l)" -eq 120
 "$PROGRAM" again > /dev/null
 diff -r film again
 
+# This life has only 368 frames, so it doesn't need the next name.
+mkdir shared
+echo mine > shared/frame-0369.svg
+"$PROGRAM" shared --frames 500 --calendar rich:1w > /dev/null
+test "$(cat shared/frame-0369.svg)" = mine
+
+# A link that leads out of the folder, even to a frame, stops the run and leaves the old film.
+ln -sf ../film/frame-0001.svg shared/frame-0368.svg
+ls -li shared > before
+status=0
+"$PROGRAM" shared --frames 500 --calendar rich:1w > said 2>&1 || status=$?
+test $status -eq 1
+test "$(cat said)" = "shell-rooms: shared/frame-0368.svg wasn't made by this tool, so move it or choose another folder"
+ls -li shared | diff before -
+
 "$PROGRAM" --help | grep -q usage

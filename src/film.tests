@@ -1,0 +1,21 @@
+import system { FakeDisk }
+
+with Fs, Disk, FileInfo, FileControl = FakeDisk.new()
+
+// A fake disk always has locks. So a save that's under way stands in for one that was killed on a
+// disk that has none, where the two look the same.
+fn during_a_save(path: Path, scene: fn()) {
+  io.save_with(path, _ => {
+    scene()
+    fail io.error(path, :canceled)
+  }) catch io.Error { reason: :canceled, .. } {}
+}
+
+test "an unfinished save doesn't hold up a new one" {
+  during_a_save("a.svg", () => {
+    expect io.save_new("a.svg", "new", wait: 0s) fails io.Error { reason: :busy, .. }
+    save_new(".", "a.svg", "new") catch e { panic("{e}") }
+  })
+
+  expect io.list_names(".") == ["a.svg"] and io.read_text("a.svg") == "new"
+}
