@@ -77,6 +77,41 @@ test "the cutaway has each listed chamber, and dates the large ones" with scenar
   })
 }
 
+// What's written in the cutaway or beside it, a label to a line.
+fn cutaway_writing(frame: Str) -> List<Text> {
+  drawings(frame, "label") + drawings(frame, "callout")
+}
+
+test "the cutaway dates the newest chamber, however narrow it is" with scenarios {
+  (options, number, date) = each(
+    ("--widening 1.2 --tightness 0", "38", "2028-10-28"),
+    ("--widening 6 --calendar lean:12m", "58", "2040-12-01"),
+  )
+  with_tool(() => {
+    listed = run_command("out --frames 2 {options}").stdout
+    expect listed.lines().last() is some(row) and row.trim().starts_with("{number}  {date}")
+    for (picture, words) in [(frame(1), [">1<", "2020-03-01"]), (frame(2), [">{number}<", date])] {
+      expect cutaway_writing(picture).count(label => words.all(word => label.contains(word))) == 1
+    }
+  })
+}
+
+test "each of the usual film's frames dates its newest chamber, inside it if it fits"
+    with scenarios {
+  with_tool(() => {
+    rows = run_command("out").stdout.lines()[1..].map(line => line.words().map(word => "{word}"))
+    var beside = 0
+    for number in 1..=120 {
+      picture = frame(number)
+      date = rows[drawings(picture, "entry").size - 1][1]
+      expect cutaway_writing(picture).count(label => label.contains(date)) == 1
+      beside += drawings(picture, "callout").size
+    }
+
+    expect beside == 35
+  })
+}
+
 test "each frame dates just the chambers that have closed by its day" with scenarios {
   calendar = each("rich:8m,lean:4m", "lean:1w")
   with_tool(() => {
