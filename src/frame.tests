@@ -1,5 +1,6 @@
-import ./picture { Panel, Picture, of_kind }
-import ./samples { Sample }
+import ./coil { Tightness }
+import ./picture { Panel, Picture, Shape, of_kind }
+import ./samples { Sample, Stage }
 
 // These follow the animal or the camera. Anything else in a panel counts as shell.
 const moving = ["tentacle", "body", "label"]
@@ -70,6 +71,103 @@ test "the two panels are in view, side by side, and no shape is drawn over them"
       }
     }
   }
+}
+
+fn font_size(words: Shape) -> F64 {
+  size = words.paint.get("font-size") else words.paint.get("font") else panic("text has a size")
+  picture.number(size.cut_text("px").0)
+}
+
+// The corners of the room that a line of text may take. Its letters average under 0.6 em, or 1 em
+// in a heading's spaced capitals.
+fn room_for(words: Shape) -> (Point, Point) {
+  (size, at) = (font_size(words), words.transform.origin)
+  width = F64(words.text.char_count()) * size * if words.class == "heading" { 1.0 } else { 0.6 }
+  left = at.x
+    - width * match words.paint.get("text-anchor") else "start" {
+      "end" => 1.0
+      "middle" => 0.5
+      else => 0.0
+    }
+
+  (Point { x: left, y: at.y - size }, Point { x: left + width, y: at.y + size / 4.0 })
+}
+
+fn are_apart(a: (Point, Point), b: (Point, Point)) -> Bool {
+  a.1.x < b.0.x or b.1.x < a.0.x or a.1.y < b.0.y or b.1.y < a.0.y
+}
+
+// This looks only at the picture: the newest chamber is the last one drawn, and the last one
+// listed.
+fn expect_newest_dated(frame: Picture) {
+  [_, number, date] = (of_kind(frame.over, "entry").last() else panic("there's a chamber")).shapes
+    else panic("an entry has three parts")
+  room = (of_kind(frame.cutaway.pieces, "chamber").last() else panic("there's a chamber")).shapes[0]
+  labels = of_kind(frame.cutaway.pieces, "label")
+  inside = labels.filter(label => label.shapes.any(line => line.text == date.text))
+  beside = of_kind(frame.over, "callout")
+  expect inside.size + beside.size == 1
+  if inside is [label] {
+    expect label.shapes.map(line => line.text) == [number.text, date.text]
+    (place, size) = (label.shapes[0].transform, font_size(label.shapes[0]))
+    for (x, y) in [(-2.56, 0.95), (0.0, 0.95), (2.56, 0.95), (0.0, -0.9)] {
+      expect frame.cutaway.sight(place.apply(Point { x: x * size, y: y * size }))?.shape == room
+    }
+
+    return
+  }
+
+  [line, dot, words] = beside[0].shapes else panic("a callout has three parts")
+  expect words.text == "chamber {number.text} · closed {date.text}"
+  expect font_size(words) >= font_size(date) and words.fill() == date.fill()
+
+  // The words are in the frame, on the cutaway's side, and clear of everything else.
+  (low, high) = room_for(words)
+  expect extent(frame.outside).1.x < low.x and high.x < 1600.0 and 0.0 < low.y and high.y < 1000.0
+  expect are_apart((low, high), extent(frame.cutaway))
+  for shape in frame.over.flat_map(piece => piece.shapes) {
+    if beside[0].shapes.has(shape) { continue }
+    taken = if shape.text.is_empty() { (shape.low, shape.high) } else { room_for(shape) }
+    expect are_apart((low, high), taken)
+  }
+
+  // The line runs from just under them to a dot in the chamber.
+  [[path]] = line.outlines else panic("the line has one stretch")
+  expect low.x < path.from.x < high.x and high.y <= path.from.y < high.y + 5.0
+  expect path.from.y < path.to.y and dot.covers(path.to) and dot.low.distance(dot.high) < 8.0
+  expect 1.0 <= picture.number(line.paint.get("stroke-width") else "1") <= 2.0
+  expect line.paint.get("stroke") == words.fill() and dot.fill() == "#0b2b3d"
+  camera = frame.cutaway.camera
+  for point in [path.to] + dot.outlines[0].map(curve => curve.to) {
+    spot = Point {
+      x: (point.x - camera.origin.x) / camera.x_axis.x,
+      y: (point.y - camera.origin.y) / camera.y_axis.y,
+    }
+
+    expect frame.cutaway.sight(spot)?.shape == room
+  }
+}
+
+test "the cutaway gives the newest chamber's number and date once, as the list does" {
+  for stage in each(Sample.all).stages() { expect_newest_dated(stage.picture) }
+}
+
+// The widening is in hundredths, so that drawn values spread over its range.
+type Hundredths = Int where 120 <= it <= 1000
+type SeasonWeeks = Int where 1 <= it <= 60
+type Week = Int where 0 <= it <= 600
+
+test "the newest chamber is dated for any coil, calendar and age" (
+  widening: Hundredths,
+  tightness: Tightness,
+  lean: SeasonWeeks,
+  rich: SeasonWeeks,
+  week: Week,
+) {
+  set_time_limit(120s)
+  coil = Coil { widening: F64(widening) / 100.0, tightness }
+  life = samples.life_of(coil, "lean:{lean}w,rich:{rich}w")
+  expect_newest_dated(Stage.at(coil, life, week).picture)
 }
 
 // The one line of text that contains these words.

@@ -22,31 +22,33 @@ pub table Sample  | widening: Widening | tightness: Tightness | calendar: Str {
 // A shell at some age, and the frame that's drawn of it.
 pub data Stage { coil: Coil, shell: Shell, adult: Shell, picture: Picture }
 
+pub fn life_of(coil: Coil, seasons: Str) -> Life {
+  calendar = Calendar.parse(seasons) else panic("that's a calendar")
+  Life { calendar, hatched: Date { year: 2020, month: 3, day: 1 }, heaviness: coil.heaviness() }
+}
+
+// A week that the animal doesn't live to gives the adult.
+pub fn Stage.at(coil: Coil, life: Life, week: Int) -> Stage {
+  adult = life.adult() catch _ { panic("it grows up in time") }
+  var shell = life.hatchling()
+  while shell.rings.size < week and not shell.is_adult() {
+    life.live_week(edit shell) catch _ { panic("the adult lived through this week") }
+  }
+
+  picture = picture.read(frame.draw(shell, adult, coil).xml())
+  Stage { coil, shell, adult, picture }
+}
+
 // The hatchling, the weeks on each side of the second wall, the 200th week and the first of the
 // next season, and the adult.
 pub fn Sample.stages(self) -> List<Stage> {
   coil = Coil { widening: @widening, tightness: @tightness }
-  calendar = Calendar.parse(@calendar) else panic("that's a calendar")
-  life = Life {
-    calendar,
-    hatched: Date { year: 2020, month: 3, day: 1 },
-    heaviness: coil.heaviness(),
-  }
-
+  life = life_of(coil, @calendar)
   adult = life.adult() catch _ { panic("it grows up in time") }
   wall = adult.rings.count(ring => ring.date <= adult.chambers[1].closed)
   turn = adult.rings[200..].find_where(ring => ring.season != adult.rings[199].season) else 0
-  var shell = life.hatchling(), stages = List<Stage>()
-  for week in [0, wall - 1, wall, 200, 201 + turn, adult.rings.size] {
-    while shell.rings.size < week {
-      life.live_week(edit shell) catch _ { panic("the adult lived through this week") }
-    }
-
-    picture = picture.read(frame.draw(shell, adult, coil).xml())
-    stages.push(Stage { coil, shell, adult, picture })
-  }
-
-  stages
+  weeks = [0, wall - 1, wall, 200, 201 + turn, adult.rings.size]
+  weeks.map(week => Stage.at(coil, life, week))
 }
 
 // Says where the model's places are, from the spiral alone and not by the code that draws them.
