@@ -1,10 +1,7 @@
 # Notes
 
 ## Open questions about the spec
-- It asks for a cutaway "with dated chambers". At a widening of about 1.3 or less, or 5 or more with
-  a lean calendar, even the adult's chambers can all be too narrow for a date, so the dates are only
-  in the list. At 1.2 with tightness 0 none has its number either. Should the range be narrower, or
-  labels go outside the shell?
+None.
 
 ## Rules that must always hold
 1. Shell that's already laid down never changes shape or color.
@@ -18,6 +15,7 @@
    nothing.
 9. timelapse.svg shows its frames whole and in order. All but the last share 16 seconds equally, the
    last rests for 4, and then it repeats.
+10. Every frame's cutaway shows which chamber is the newest, with the same number and date as the list.
 
 ## Other rules that a user would notice
 - The time-lapse runs from hatching until the animal is an adult, so a lean calendar gives a longer
@@ -34,8 +32,12 @@
 - The shell never turns on the screen, so the animal goes around it, and is sometimes upside down.
 - The head and tentacles aren't counted in the animal's volume. In a slender coil, the rim can get
   so far ahead that they're hidden for some weeks, until the next wall.
-- A chamber that's drawn too small for its date shows just its number, or nothing. The list beside
-  the pictures always has both.
+- The newest chamber's number and date are given once: inside it if they fit, which they never do in
+  chamber 1, and otherwise at the cutaway's top right. There they're as large as the list's dates, and
+  clear of the shells, the animal and other writing. A thin line leads from them to a dot in the
+  chamber, and may cross the shell, the animal or an older chamber's label.
+- An older chamber that's drawn too small for its date shows just its number, or nothing. The list
+  beside the pictures always has both.
 - The same options always give the same files.
 - A run removes the old film before it saves the new one. So one that fails or is cut short can leave
   just some frames, and no timelapse.svg. What it leaves never causes a refusal.

@@ -2,7 +2,8 @@
 
 Grows a coiled shell from its rim, a ring each week, and saves a time-lapse of it as SVG frames. Each
 frame shows the outside, a cutaway with the animal and its dated chambers, and a chart of weight
-against buoyancy. The list of chambers is also printed.
+against buoyancy. If the newest chamber has no room for its number and date, they're written beside
+the cutaway, with a line to it. The list of chambers is also printed.
 
 Build it with `stet build`, which writes tmp/main. Then:
 
@@ -93,6 +94,8 @@ and transforms, and look at what's on top at chosen points. They check that:
 - The body is drawn inside the living space, with the head on its front. The head and tentacles only
   leave the shell by its opening, which is also tested on coils drawn from the whole range.
 - A label fits in its own chamber, and it and the list beside it have the right number and date.
+- The newest chamber has its number and date once, inside it or at the end of a line from it, in words
+  that are clear of all else. That's also tested on coils, calendars and ages drawn at random.
 - The readout and the chart give the model's numbers, and the ruler is to scale. The chart marks a
   wall just where the load crosses the limit.
 

@@ -60,9 +60,14 @@ fn bounds(shell: Shell, coil: Coil) -> (Point, Point) {
   (low, high)
 }
 
+// The pixel that shows a point of the shell, on the panel whose middle is at `middle`.
+pub fn Camera.pixel(self, point: Point, middle: Point) -> Point {
+  Point { x: middle.x + @zoom * (point.x - @center.x), y: middle.y + @zoom * (point.y - @center.y) }
+}
+
 // Shows a drawing in millimeters on the panel whose middle is at `middle`.
 pub fn Camera.show(self, drawing: Html, middle: Point) -> Html {
-  axis = Point { x: middle.x - @zoom * @center.x, y: middle.y - @zoom * @center.y }
+  axis = @pixel(Point { x: 0.0, y: 0.0 }, middle)
   "<g transform='translate({axis.text()}) scale({@zoom.to_fixed(4)})'>\n{drawing}</g>\n"
 }
 

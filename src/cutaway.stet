@@ -6,7 +6,7 @@ import ./coil { Coil }
 import ./outside { shell_color }
 import ./segment { Segment, Span, whole }
 import ./shell { Chamber, Shell, hatchling_volume }
-import ./svg
+import ./svg { Point }
 
 // A wall is a dish that fits the animal's back, so it bows away from the opening.
 const wall_bow = -0.24
@@ -27,7 +27,11 @@ pub fn draw(shell: Shell, coil: Coil, zoom: F64) -> Html {
   chambers = shell.chambers.map(chamber => draw_chamber(chamber, coil))
   hatchling = draw_cut_edge(0, hatchling_volume, :rich, coil)
   rings = shell.rings.map(ring => draw_cut_edge(ring.start, ring.end, ring.season, coil))
-  labels = shell.chambers.filter_map(chamber => draw_label(chamber, coil, zoom))
+
+  // If the newest chamber is dated beside the cutaway, it's left clear for the line from there.
+  cleared = if holds_date(newest(shell), coil, zoom) { 0 } else { 1 }
+  labeled = shell.chambers[..shell.chambers.size - cleared]
+  labels = labeled.filter_map(chamber => draw_label(chamber, coil, zoom))
   head = animal.draw_head(shell, coil)
   body = animal.draw_body(shell, coil, wall_bow, outside.lip_bow)
   "{shading(coil)}\n{draw_lining(shell, coil)}{head}{body}{chambers}{hatchling}{rings}{labels}"
@@ -80,23 +84,47 @@ fn draw_cut_edge(start: Int, end: Int, season: Season, coil: Coil) -> Html {
   piece.place("<path class='edge' d='{outline}' fill='{color}' stroke='{color}'/>")
 }
 
+pub fn newest(shell: Shell) -> Chamber {
+  shell.chambers.last() else panic("even a hatchling has a chamber")
+}
+
+// The point that halves a chamber's volume, in millimeters from the coil's axis.
+pub fn middle_of(chamber: Chamber, coil: Coil) -> Point {
+  half = Segment(coil, (chamber.start + chamber.end) / 2, chamber.end, coil.floor())
+  half.on_shell(half.point(0.0, 0.5, wall_bow))
+}
+
+// A chamber's height across the whorl, and its length along it.
+fn sides(room: Segment) -> (F64, F64) {
+  height = room.point(0.5, 0.0).distance(room.point(0.5, 1.0))
+  (height, room.point(0.25, 0.5).distance(room.point(0.75, 0.5)) * 2.0)
+}
+
+// A date is straight, and has to fit between two curved walls that close in toward the axis.
+fn dated_size(room: Segment) -> F64 {
+  (height, length) = sides(room)
+  min(max(height, length) / 9.5, min(height, length) / 4.2)
+}
+
+// Whether a chamber's label has its date.
+pub fn holds_date(chamber: Chamber, coil: Coil, zoom: F64) -> Bool {
+  room = Segment(coil, chamber.start, chamber.end, coil.floor())
+  chamber.number > 1 and dated_size(room) * (zoom * room.scale()) >= smallest_label
+}
+
 // The number and the closing date, or just the number, along the chamber's longer side.
 fn draw_label(chamber: Chamber, coil: Coil, zoom: F64) -> Html? {
   // The first chamber is the whole coiled tip, with no open space to write in.
   if chamber.number == 1 { return none }
   room = Segment(coil, chamber.start, chamber.end, coil.floor())
-  height = room.point(0.5, 0.0).distance(room.point(0.5, 1.0))
-  length = room.point(0.25, 0.5).distance(room.point(0.75, 0.5)) * 2.0
+  (height, length) = sides(room)
   pixels = zoom * room.scale()
-
-  // A date is straight, and has to fit between two curved walls that close in toward the axis.
-  dated_size = min(max(height, length) / 9.5, min(height, length) / 4.2)
   number_size = min(height, length) / 2.2
 
   number = "{chamber.number}"
-  text: Html = if dated_size * pixels >= smallest_label {
+  text: Html = if holds_date(chamber, coil, zoom) {
     """
-      <g font-size="{svg.number(dated_size)}"><text y="-.15em" font-weight="bold">{number}</text><text y=".95em">{chamber.closed.text()}</text></g>
+      <g font-size="{svg.number(dated_size(room))}"><text y="-.15em" font-weight="bold">{number}</text><text y=".95em">{chamber.closed.text()}</text></g>
       """
   } else if number_size * pixels >= smallest_label {
     size = min(number_size, 1.5 * smallest_label / pixels)

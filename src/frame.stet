@@ -31,7 +31,7 @@ pub fn draw(shell: Shell, adult: Shell, coil: Coil) -> Html {
     {camera.show(outside.draw(shell, coil), outside_middle)}
     <text class="heading" x="660" y="138">CUTAWAY</text>
     {camera.show(cutaway.draw(shell, coil, camera.zoom), cutaway_middle)}
-    {ruler(camera)}
+    {callout(shell, coil, camera)}{ruler(camera)}
     {readout(shell)}
     {chart.draw(shell, adult)}
     {ledger.draw(shell, adult)}
@@ -48,6 +48,23 @@ fn heading(shell: Shell, coil: Coil) -> Html {
     <text class="title" x="1250" y="62" text-anchor="end">{shell.today.text()}</text>
     <text class="note" x="1250" y="92" text-anchor="end">{shell.season.name} season · {shell.rings.size.with_noun("ring", "rings")}</text>
     """
+}
+
+// Dates the newest chamber, if it has no room for that itself. The words are on the heading's line,
+// which no shell reaches.
+fn callout(shell: Shell, coil: Coil, camera: Camera) -> Html {
+  chamber = cutaway.newest(shell)
+  if cutaway.holds_date(chamber, coil, camera.zoom) { return "" }
+  end = camera.pixel(cutaway.middle_of(chamber, coil), cutaway_middle)
+
+  // A dark edge lets the line be seen on pale chambers too.
+  course = "M1140 144L{end.text()}"
+  line: Html = """
+    <path d="{course}" fill="none" stroke="#0b2b3d" stroke-opacity=".6" stroke-width="3"/><path d="{course}" fill="none" stroke="#ffd27a" stroke-width="1.2"/>
+    """
+  dot: Html = "<circle cx='{svg.number(end.x)}' cy='{svg.number(end.y)}' r='2' fill='#0b2b3d'/>"
+  words = "chamber {chamber.number} · closed {chamber.closed.text()}"
+  "<g class='callout'>{line}{dot}<text class='newest' x='1250' y='138' text-anchor='end'>{words}</text></g>\n"
 }
 
 fn ruler(camera: Camera) -> Html {

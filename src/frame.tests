@@ -55,13 +55,13 @@ fn extent(panel: Panel) -> (Point, Point) {
   picture.bounds(points) else panic("even a hatchling is drawn")
 }
 
-test "the two panels are in view, side by side, and no shape is drawn over them" {
+test "the two panels are in view, side by side, and only a callout is drawn over them" {
   for stage in each(Sample.all).stages() {
     (left, right) = (extent(stage.picture.outside), extent(stage.picture.cutaway))
     expect 0.0 < left.0.x and left.1.x < right.0.x and right.1.x < 1600.0
     for (low, high) in [left, right] {
       expect 0.0 < low.y and high.y < 1000.0 and low.distance(high) > 100.0
-      for piece in stage.picture.over {
+      for piece in stage.picture.over.filter(piece => piece.kind != "callout") {
         for shape in piece.shapes.filter(shape => shape.outlines.any(outline => outline.size > 0)) {
           expect shape.high.x < low.x
             or shape.low.x > high.x
@@ -117,7 +117,7 @@ fn expect_newest_dated(frame: Picture) {
     return
   }
 
-  [line, dot, words] = beside[0].shapes else panic("a callout has three parts")
+  [edge, line, dot, words] = beside[0].shapes else panic("a callout has four parts")
   expect words.text == "chamber {number.text} · closed {date.text}"
   expect font_size(words) >= font_size(date) and words.fill() == date.fill()
 
@@ -137,6 +137,8 @@ fn expect_newest_dated(frame: Picture) {
   expect path.from.y < path.to.y and dot.covers(path.to) and dot.low.distance(dot.high) < 8.0
   expect 1.0 <= picture.number(line.paint.get("stroke-width") else "1") <= 2.0
   expect line.paint.get("stroke") == words.fill() and dot.fill() == "#0b2b3d"
+  expect edge.outlines == line.outlines and edge.paint.get("stroke") == dot.fill()
+  expect edge.paint.get("stroke-width") == "3"
   camera = frame.cutaway.camera
   for point in [path.to] + dot.outlines[0].map(curve => curve.to) {
     spot = Point {

@@ -90,8 +90,8 @@ test "the cutaway dates the newest chamber, however narrow it is" with scenarios
   with_tool(() => {
     listed = run_command("out --frames 2 {options}").stdout
     expect listed.lines().last() is some(row) and row.trim().starts_with("{number}  {date}")
-    for (picture, words) in [(frame(1), [">1<", "2020-03-01"]), (frame(2), [">{number}<", date])] {
-      expect cutaway_writing(picture).count(label => words.all(word => label.contains(word))) == 1
+    for at, words in [">chamber 1 · closed 2020-03-01<", ">chamber {number} · closed {date}<"] {
+      expect cutaway_writing(frame(at + 1)).count(label => label.contains(words)) == 1
     }
   })
 }

@@ -72,6 +72,11 @@ pub fn Segment.upright(self, degrees: F64) -> F64 {
   ((on_screen + 90.0).floor_mod(180.0) - 90.0 - placed).floor_mod(360.0)
 }
 
+// Where `place` puts one of the segment's points.
+pub fn Segment.on_shell(self, point: Point) -> Point {
+  svg.polar(@scale() * point.x.hypot(point.y), @coil.angle(@start) + point.y.atan2(point.x))
+}
+
 // Puts the segment's drawing in its place on the shell, whose units are millimeters.
 pub fn Segment.place(self, drawing: Html) -> Html {
   degrees = @coil.angle(@start).to_degrees().floor_mod(360.0).to_fixed(3)
