@@ -100,12 +100,14 @@ and transforms, and look at what's on top at chosen points. They check that:
   wall just where the load crosses the limit.
 
 That reader isn't a browser. It stops at any SVG that it doesn't know, so teach it what you add. It
-doesn't blend see-through paint or lay out letters, and no test plays timelapse.svg.
+doesn't blend see-through paint or lay out letters.
 
 These are only tested too:
 
 - The printed list, against a plain version of the model above, for several coils and calendars.
 - That the saved frames are those of the chosen weeks and options, and agree with the printed list.
+- That timelapse.svg shows its frames whole and in order, all but the last in 16 seconds and the last
+  for 4, and then repeats. A second reader (src/playback.tests) plays it, and not a browser.
 - Reading the calendar, and finding each week's season.
 - The coil's geometry.
 - The options, and saving and removing files.

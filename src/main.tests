@@ -7,6 +7,7 @@ import server/scenarios {
   write_file,
 }
 import ./frame as drawing
+import ./playback
 
 fn with_tool(scene: fn()) { scenarios.run(main, autostart: false, scene) }
 
@@ -435,6 +436,25 @@ test "each saved frame is the picture of its week, for the options that were giv
     player = read_file("out/timelapse.svg") else panic("the player is missing")
     for at in 0..3 {
       expect player.contains("href='./frame-000{at + 1}.svg' x='{1600 * at}'")
+    }
+  })
+}
+
+test "the saved player shows three frames until 8, 16 and 20 seconds, and starts again"
+    with scenarios {
+  with_tool(() => {
+    expect run_command("out --frames 3").exit_code == 0
+    player = playback.read(read_file("out/timelapse.svg") else panic("the player is missing"))
+    for (seconds, number) in [
+      (0.0, 1),
+      (7.99, 1),
+      (8.0, 2),
+      (15.99, 2),
+      (16.0, 3),
+      (19.99, 3),
+      (20.0, 1),
+    ] {
+      expect player.showing(seconds) == "./frame-000{number}.svg"
     }
   })
 }

@@ -37,7 +37,7 @@ pub data Panel { camera: Transform, pieces: List<Piece> }
 // `over` is all else that's drawn on the sea, in pixels.
 pub data Picture { outside: Panel, cutaway: Panel, over: List<Piece> }
 
-data Element { tag: Tag, text: Text = "", children: List<Element> = [] }
+pub data Element { tag: Tag, text: Text = "", children: List<Element> = [] }
 data Styles { rules: List<(Text, Text)> = [], gradients: Map<Text, Text> = Map() }
 
 // What an element gets from the groups around it.
@@ -147,7 +147,7 @@ pub fn Curve.at(self, share: F64) -> Point {
 
 fn halfway(a: Point, b: Point) -> Point { Point { x: (a.x + b.x) / 2.0, y: (a.y + b.y) / 2.0 } }
 
-fn parse_elements(source: Str) -> Element {
+pub fn parse_elements(source: Str) -> Element {
   var open: List<Element> = [Element { tag: Tag { name: "file" } }]
   for token in html.tokens(source) {
     match token {
