@@ -15,7 +15,8 @@ None.
    nothing.
 9. timelapse.svg shows its frames whole and in order. All but the last share 16 seconds equally, the
    last rests for 4, and then it repeats.
-10. Every frame's cutaway shows which chamber is the newest, with the same number and date as the list.
+10. Every frame's cutaway shows which chamber is the newest, with the same number and date as the
+    list.
 
 ## Other rules that a user would notice
 - The time-lapse runs from hatching until the animal is an adult, so a lean calendar gives a longer
@@ -33,14 +34,14 @@ None.
 - The head and tentacles aren't counted in the animal's volume. In a slender coil, the rim can get
   so far ahead that they're hidden for some weeks, until the next wall.
 - The newest chamber's number and date are given once: inside it if they fit, which they never do in
-  chamber 1, and otherwise at the cutaway's top right. There they're as large as the list's dates, and
-  clear of the shells, the animal and other writing. A thin line leads from them to a dot in the
+  chamber 1, and otherwise at the cutaway's top right. There they're as large as the list's dates,
+  and clear of the shells, the animal and other writing. A thin line leads from them to a dot in the
   chamber, and may cross the shell, the animal or an older chamber's label.
 - An older chamber that's drawn too small for its date shows just its number, or nothing. The list
   beside the pictures always has both.
 - The same options always give the same files.
-- A run removes the old film before it saves the new one. So one that fails or is cut short can leave
-  just some frames, and no timelapse.svg. What it leaves never causes a refusal.
+- A run removes the old film before it saves the new one. So one that fails or is cut short can
+  leave just some frames, and no timelapse.svg. What it leaves never causes a refusal.
 - A file that has a needed name is also refused if it can't be read, or if it's a frame that's named
   timelapse.svg, or a player that's named as a frame.
 - If someone takes a needed name while a run is saving, their file stays. The run then fails as it

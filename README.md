@@ -14,12 +14,12 @@ Build it with `stet build`, which writes tmp/main. Then:
 The first writes nautilus/frame-0001.svg to frame-0120.svg, about 36 MB in all. Open
 nautilus/timelapse.svg in a browser to play them.
 
-A run replaces the film that's in its folder. It needs the name timelapse.svg, and those of the frames
-that it will save. If one is taken by something that the tool didn't make, even an empty file, a
-folder or a link, the run is refused and changes nothing. It names timelapse.svg if that's taken, and
-otherwise the lowest such frame. A plain file counts as the tool's if it begins as its frames do or,
-for timelapse.svg, as its player does. So a frame that you've retouched can still be replaced or
-removed: keep it under another name.
+A run replaces the film that's in its folder. It needs the name timelapse.svg, and those of the
+frames that it will save. If one is taken by something that the tool didn't make, even an empty
+file, a folder or a link, the run is refused and changes nothing. It names timelapse.svg if that's
+taken, and otherwise the lowest such frame. A plain file counts as the tool's if it begins as its
+frames do or, for timelapse.svg, as its player does. So a frame that you've retouched can still be
+replaced or removed: keep it in another folder.
 
 | Option | Default | Meaning |
 |-|-|-|
@@ -74,11 +74,12 @@ Beyond the model:
   weight is for each tightness is only tested.
 - The stretch of the coil that the body is drawn in holds just the animal's volume, and lies
   between the last wall and the rim.
-- A file is only removed after a check has said that it's the tool's, and files are only saved by
-  calls that won't replace anything. That the check knows the tool's files from others is only tested.
+- A file is only removed after a check has said that it's the tool's, and only renamed if this run
+  saved it. Files are only saved by calls that won't replace anything. That the check knows the
+  tool's files from others is only tested.
 - Nothing is removed or saved until the check of the film's names has passed, and nothing is saved
-  until the step that removes the old film has finished. That those two find every name that's taken,
-  and every old frame, is only tested.
+  until the step that removes the old film has finished. That those two find every name that's
+  taken, and every old frame, is only tested.
 
 The proofs are about volumes, weights and dates, and stop where those become shapes or text. They
 don't say that a run finishes, or that it can't panic.
@@ -94,8 +95,8 @@ and transforms, and look at what's on top at chosen points. They check that:
 - The body is drawn inside the living space, with the head on its front. The head and tentacles only
   leave the shell by its opening, which is also tested on coils drawn from the whole range.
 - A label fits in its own chamber, and it and the list beside it have the right number and date.
-- The newest chamber has its number and date once, inside it or at the end of a line from it, in words
-  that are clear of all else. That's also tested on coils, calendars and ages drawn at random.
+- The newest chamber has its number and date once, inside it or at the end of a line from it, in
+  words that are clear of all else. That's also tested on coils, calendars and ages drawn at random.
 - The readout and the chart give the model's numbers, and the ruler is to scale. The chart marks a
   wall just where the load crosses the limit.
 
@@ -106,15 +107,15 @@ These are only tested too:
 
 - The printed list, against a plain version of the model above, for several coils and calendars.
 - That the saved frames are those of the chosen weeks and options, and agree with the printed list.
-- That timelapse.svg shows its frames whole and in order, all but the last in 16 seconds and the last
-  for 4, and then repeats. A second reader (src/playback.tests) plays it, and not a browser.
+- That timelapse.svg shows its frames whole and in order, all but the last in 16 seconds and the
+  last for 4, and then repeats. A second reader (src/playback.tests) plays it, and not a browser.
 - Reading the calendar, and finding each week's season.
 - The coil's geometry.
 - The options, and saving and removing files.
 - That a kill, a power cut, a failing disk or a second run never leaves two films mixed, or causes
   a refusal.
 
-Checking a file and removing it are two steps. So if another program saves over one of the old film's
-files in the instant between them, what it saved is lost.
+Checking a file and removing it are two steps. So if another program saves over one of the old
+film's files in the instant between them, what it saved is lost.
 
 That each week comes after the last, and that an adult grows no more, is also checked at run time.

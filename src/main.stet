@@ -14,9 +14,11 @@ import ./shell { Shell }
 
 const name: Literal = "shell-rooms"
 
-// Nothing is removed without a look inside it, and no other call can replace or change a file.
+// Nothing is removed without a look inside it, or moved unless this run saved it.
 claim before io.remove(removed, _) { film.is_own(removed) returned true }
+claim before io.rename_new(moved, _, _) { io.save_new(moved) returned _ }
 
+// The other calls here can't replace or change a file.
 claim never uses files except [
   files.read,
   io.make_folders,

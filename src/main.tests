@@ -224,7 +224,8 @@ fn entries() -> List<io.Entry> {
 
 fn entry(name: Str) -> io.Entry? { entries().first_where(found => found.name == name) }
 
-test "whatever the tool didn't make is left alone, unless the film needs its name" with scenarios {
+test "whatever the tool didn't make is left alone by a film that doesn't need its name"
+    with scenarios {
   stranger = each(Stranger.all)
   name = each("frame-0000.svg", "frame-0002.svg", "frame-0500.svg", "frame-20270109.svg", "a.svg")
   with_tool(() => {
