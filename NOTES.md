@@ -13,13 +13,19 @@ None.
 7. A folder never holds frames of two films, and has timelapse.svg only when its film is whole.
 8. A run never changes or removes anything that the tool didn't make, and a refused run changes
    nothing.
-9. timelapse.svg shows its frames whole and in order. All but the last share 16 seconds equally, the
-   last rests for 4, and then it repeats.
+9. timelapse.svg shows its frames whole and in order, and then repeats. In the usual film, all but
+   the last share 16 seconds equally, and the last rests for 4. In a lesson, a too-heavy or sealed
+   frame has 4 seconds, and any other has half a second.
 10. Every frame's cutaway shows which chamber is the newest, with the same number and date as the
     list.
+11. A lesson shows the same life as the usual film: apart from the lesson's words, a growing or
+    sealed frame is the very picture that the usual film would give for that date.
+12. A frame shows a load over 100% only when it's too heavy or moving, and each wall built in a
+    lesson comes after just those four frames.
+13. Each frame's date, load and caption are those of its line in the lesson's script.
 
 ## Other rules that a user would notice
-- The time-lapse runs from hatching until the animal is an adult, so a lean calendar gives a longer
+- The usual film runs from hatching until the animal is an adult, so a lean calendar gives a longer
   life and not a smaller shell.
 - In a tight coil, a new whorl wraps an older one and hides it from outside, and the camera pulls
   back as the shell grows. Neither counts as a change under rule 1.
@@ -49,3 +55,13 @@ None.
 - A run waits for any other that's saving in the same folder, and then replaces its film. On a disk
   that has no locks it can't, so rule 7 holds there only for one run at a time.
 - timelapse.svg shows every frame that's saved, however many there are, and needs them beside it.
+- A too-heavy or moving frame is partway through its week, so rule 5 doesn't apply to it. The gap
+  behind a moving animal has the dark color of the rest of the empty living space.
+- A lesson's caption and load are at the top of the frame, between the title and the date, and at
+  least half as large again as the list's dates.
+- To decide whether a lean season is to blame, the load is compared with the limit that the animal
+  would have in a rich week at the size that it is now.
+- The numbers in `--chambers` are plain digits, with no sign or spaces. A wrong one gets the message
+  `--chambers must be from 2 to 37, like 30 or 30-32`, in which only the 37 depends on the animal.
+  If the option has no value, or is given twice, it gets the same message as any other option.
+- `--frames` with `--chambers` is reported ahead of any other mistake, even in their own values.
