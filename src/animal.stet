@@ -17,7 +17,7 @@ pub fn front(shell: Shell) -> Int {
   // The body ends inside the shell.
   claim shell.sealed < result <= shell.rim
 
-  shell.sealed + shell.animal
+  shell.sealed + shell.gap + shell.animal
 }
 
 pub fn draw_body(shell: Shell, coil: Coil, back_bow: F64, front_bow: F64) -> Html {
@@ -26,7 +26,7 @@ pub fn draw_body(shell: Shell, coil: Coil, back_bow: F64, front_bow: F64) -> Htm
     end - start == shell.animal and shell.sealed <= start and end <= shell.rim
   }
 
-  body = Segment(coil, shell.sealed, front(shell), coil.floor())
+  body = Segment(coil, shell.sealed + shell.gap, front(shell), coil.floor())
 
   // Ever narrower pale layers make it look round.
   layers = List.filled_by(9, layer => {

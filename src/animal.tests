@@ -32,7 +32,7 @@ fn head_points(shell: Shell, coil: Coil) -> List<Point> {
 
 // Only an open coil has an inner wall. In the others, the whorl before hides what's behind it.
 fn expect_head_within_walls(shell: Shell, coil: Coil) {
-  neck = F64(shell.sealed + shell.animal)
+  neck = F64(shell.sealed + shell.gap + shell.animal)
   for point in head_points(shell, coil) {
     ahead = (coil.angle(neck) - point.y.atan2(point.x) + pi).floor_mod(tau) - pi
     if ahead > coil.turn(neck, F64(shell.rim)) { continue }
@@ -54,7 +54,12 @@ fn expect_head_stays_within_walls(coil: Coil, season: Season) {
   var shell = Shell.hatch(Date { year: 2020, month: 3, day: 1 }, season, coil.heaviness())
   for _ in 0..100 {
     expect_head_within_walls(shell, coil)
+    before = copy shell
     next_week(edit shell, season)
+    if shell.chambers.size == before.chambers.size { continue }
+    for moved in 0..=3 {
+      expect_head_within_walls(before.before_wall(shell.today, season, moved), coil)
+    }
   }
 }
 

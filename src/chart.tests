@@ -70,9 +70,15 @@ test "the load drops to nothing, with a dot, just where it has crossed the limit
       expect dots[at].covers(drop.from) and percent_at(stage, drop.to.y) == 0.0
     }
 
+    // Before a week's wall is built, the line ends over the limit.
+    is_too_heavy = stage.shell.load() > stage.shell.limit()
     for week, peak in week_ends(line) {
       has_wall = drops.any(drop => drop.from == peak)
-      expect if has_wall { peak.y <= limits[week].y } else { peak.y >= limits[week].y }
+      if is_too_heavy and week == limits.size - 1 {
+        expect not has_wall and peak.y <= limits[week].y
+      } else {
+        expect if has_wall { peak.y <= limits[week].y } else { peak.y >= limits[week].y }
+      }
     }
   }
 }

@@ -77,16 +77,41 @@ test "each wall can be seen at the end of its own chamber, and covers no other" 
   }
 }
 
-test "the animal lies against the last wall, takes its own volume, and can be seen" {
+test "the animal lies against the last wall unless it's moving, takes its volume, and can be seen" {
   for stage in each(Sample.all).stages() {
     (whorl, shell) = (whorl_of(stage), stage.shell)
     [body] = drawn(stage, "body") else panic("there's one animal")
-    front = shell.sealed + shell.animal
-    expect whorl.is_side_at(start_of(body.outlines[0]), shell.sealed, wall_bow)
+    if shell.load() <= shell.limit() { expect shell.gap == 0 }
+    back = shell.sealed + shell.gap
+    front = back + shell.animal
+    expect whorl.is_side_at(start_of(body.outlines[0]), back, wall_bow)
     expect whorl.is_side_at(end_of(body.outlines[0]), front, outside.lip_bow)
     for along in [0.02, 0.5, 0.98] {
       bow = svg.between(wall_bow, outside.lip_bow, along)
-      expect seen(stage, whorl.spot(place_between(shell.sealed, front, along), 0.5, bow)) == body
+      expect seen(stage, whorl.spot(place_between(back, front, along), 0.5, bow)) == body
+    }
+  }
+}
+
+test "the animal moves by thirds to its new wall's place, and leaves living space behind it" {
+  stages = each(Sample.all).wall_week(each(2, 30))
+  sealed = stages[4]
+  (whorl, chamber) = (whorl_of(sealed), newest(sealed.shell))
+  for thirds, stage in stages[..4] {
+    back = chamber.start + (chamber.end - chamber.start) * thirds / 3
+    front = back + sealed.shell.animal
+    body = drawn(stage, "body")[0].outlines[0]
+    expect whorl.is_side_at(start_of(body), back, wall_bow)
+    expect whorl.is_side_at(end_of(body), front, outside.lip_bow)
+    [head] = of_kind(stage.picture.cutaway.pieces, "tentacle") else panic("there's one head")
+    expect of_kind(stage.picture.outside.pieces, "tentacle") == [head]
+    expect whorl.is_same_spot(front, head.shapes[0].transform.origin, end_of(body).low)
+    if thirds == 0 { continue }
+    for along in [0.05, 0.5, 0.95] {
+      for across in [0.1, 0.5, 0.87] {
+        gap = seen(stage, whorl.spot(place_between(chamber.start, back, along), across, wall_bow))
+        expect gap.class == "lining" and gap.fill() == "#4d4458"
+      }
     }
   }
 }
@@ -116,7 +141,7 @@ test "the head is on the front of the body, in both panels" {
     expect of_kind(stage.picture.outside.pieces, "tentacle") == [head]
     neck = end_of(drawn(stage, "body")[0].outlines[0])
     expect head.shapes.any(shape => shape.covers(neck.middle))
-    front = stage.shell.sealed + stage.shell.animal
+    front = stage.shell.sealed + stage.shell.gap + stage.shell.animal
     ahead = stage.picture.cutaway.sight(whorl_of(stage).spot(F64(front), 0.5, 0.3))
     expect ahead?.kind == "tentacle"
   }

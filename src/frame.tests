@@ -27,6 +27,30 @@ test "old shell keeps its shape and its paint, with every style and gradient app
   }
 }
 
+test "a wall's week has one date, ring and camera, and no new chamber until it's sealed" {
+  number = each(2, 30)
+  frames = each(Sample.all).wall_week(number).map(stage => stage.picture)
+  sealed = frames[4]
+  for at, frame in frames {
+    expect frame.outside.camera == sealed.outside.camera
+    expect frame.cutaway.camera == sealed.cutaway.camera
+    expect of_kind(frame.outside.pieces, "ring") == of_kind(sealed.outside.pieces, "ring")
+    titles = of_kind(frame.over, "title")
+    expect titles[1] == of_kind(sealed.over, "title")[1]
+
+    count = if at < 4 { number - 1 } else { number }
+    expect titles[2].shapes[0].text.trim_suffix("s") == "{count} chamber"
+    for kind in ["chamber", "wall", "entry"] {
+      expect of_kind(frame.cutaway.pieces + frame.over, kind).size == count
+    }
+
+    labels = of_kind(frame.cutaway.pieces, "label")
+    expect labels.all(label => picture.number(label.shapes[0].text) <= F64(count))
+    expect_newest_dated(frame)
+    if at < 4 { expect frame.over == frames[0].over }
+  }
+}
+
 test "the camera never turns, flips or stretches the shell" {
   for stage in each(Sample.all).stages() {
     for camera in [stage.picture.outside.camera, stage.picture.cutaway.camera] {

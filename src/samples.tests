@@ -6,7 +6,7 @@ import ./coil { Coil, Tightness, Widening }
 import ./frame
 import ./life { Life }
 import ./picture { Curve, Picture }
-import ./shell { Shell }
+import ./shell { Shell, Thirds }
 import ./svg { Point }
 
 pub table Sample  | widening: Widening | tightness: Tightness | calendar: Str {
@@ -28,27 +28,57 @@ pub fn life_of(coil: Coil, seasons: Str) -> Life {
 }
 
 // A week that the animal doesn't live to gives the adult.
-pub fn Stage.at(coil: Coil, life: Life, week: Int) -> Stage {
-  adult = life.adult() catch _ { panic("it grows up in time") }
+pub fn shell_at(life: Life, week: Int) -> Shell {
   var shell = life.hatchling()
   while shell.rings.size < week and not shell.is_adult() {
     life.live_week(edit shell) catch _ { panic("the adult lived through this week") }
+  }
+
+  shell
+}
+
+// With `moved`, it's partway through the week, before that week's wall.
+pub fn Stage.at(coil: Coil, life: Life, week: Int, moved: Thirds? = none) -> Stage {
+  adult = life.adult() catch _ { panic("it grows up in time") }
+  var shell = shell_at(life, week)
+  if moved is some(thirds) {
+    shell = shell_at(life, week - 1).before_wall(shell.today, shell.season, thirds)
   }
 
   picture = picture.read(frame.draw(shell, adult, coil).xml())
   Stage { coil, shell, adult, picture }
 }
 
-// The hatchling, the weeks on each side of the second wall, the 200th week and the first of the
-// next season, and the adult.
+fn week_of_wall(adult: Shell, number: Int) -> Int {
+  adult.rings.count(ring => ring.date <= adult.chambers[number - 1].closed)
+}
+
+// The five frames of the week in which a chamber closes, from too heavy to sealed.
+pub fn Sample.wall_week(self, number: Int) -> List<Stage> {
+  coil = Coil { widening: @widening, tightness: @tightness }
+  life = life_of(coil, @calendar)
+  week = week_of_wall(life.adult() catch _ { panic("it grows up in time") }, number)
+  List.filled_by(5, at => Stage.at(coil, life, week, Thirds.of(at)))
+}
+
+// The hatchling, the weeks on each side of the second wall and the move to it, the 200th week and
+// the first of the next season, the animal that's too heavy before its last wall, and the adult.
 pub fn Sample.stages(self) -> List<Stage> {
   coil = Coil { widening: @widening, tightness: @tightness }
   life = life_of(coil, @calendar)
   adult = life.adult() catch _ { panic("it grows up in time") }
-  wall = adult.rings.count(ring => ring.date <= adult.chambers[1].closed)
+  wall = week_of_wall(adult, 2)
   turn = adult.rings[200..].find_where(ring => ring.season != adult.rings[199].season) else 0
-  weeks = [0, wall - 1, wall, 200, 201 + turn, adult.rings.size]
-  weeks.map(week => Stage.at(coil, life, week))
+  [
+    Stage.at(coil, life, 0),
+    Stage.at(coil, life, wall - 1),
+    Stage.at(coil, life, wall, moved: 3),
+    Stage.at(coil, life, wall),
+    Stage.at(coil, life, 200),
+    Stage.at(coil, life, 201 + turn),
+    Stage.at(coil, life, week_of_wall(adult, adult.chambers.size), moved: 0),
+    Stage.at(coil, life, adult.rings.size),
+  ]
 }
 
 // Says where the model's places are, from the spiral alone and not by the code that draws them.

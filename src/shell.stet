@@ -37,6 +37,9 @@ pub data Chamber {
 // The load is the weight that the chambers don't lift. The animal holds it up by swimming.
 pub data Weighing { load: Int, limit: Int, animal: Size }
 
+// How much of the way the animal has gone to the place of its next wall.
+pub type Thirds = Int where 0 <= it <= 3
+
 pub type Shell {
   pub readonly heaviness: Heaviness,
   pub readonly today: Date,
@@ -49,11 +52,16 @@ pub type Shell {
   // The rim and the last wall are at these places. The living space is between them.
   pub readonly rim: Size = hatchling_volume,
   pub readonly sealed: Size = 0,
+  // How far the animal's back is from the last wall, which it only leaves to build the next.
+  pub readonly gap: Size = 0,
   tube_weight: Size,
   wall_weight: Size = 0,
 }
   // The living space is never smaller than the animal.
   claim @rim - @sealed >= @animal
+
+  // The animal never moves so far that it's out of the shell.
+  claim @sealed + @gap + @animal <= @rim
 
   // Chambers are numbered from 1, and each closed on a later date than the one before.
   claim every at, chamber in @chambers { chamber.number == at + 1 and chamber.closed <= @today }
@@ -141,11 +149,13 @@ pub fn Shell.weight(self) -> Int { @tube_weight + @wall_weight + @animal / 20 }
 
 pub fn Shell.load(self) -> Int { @weight() - @sealed }
 
-pub fn Shell.limit(self) -> Int { @animal * strength(@season) / 100 }
+pub fn Shell.limit(self) -> Int { @limit_in(@season) }
+
+pub fn Shell.limit_in(self, season: Season) -> Int { @animal * strength(season) / 100 }
 
 // Lives the week that ends on `date`.
 pub fn Shell.grow(edit self, date: Date, season: Season) {
-  require date > @today, not @is_adult()
+  require date > @today, not @is_adult(), @gap == 0
 
   claim @rings.size == old @rings.size + 1 and @animal > old @animal
   claim @today == date and @season == season
@@ -188,8 +198,17 @@ pub fn Shell.grow(edit self, date: Date, season: Season) {
   claim 0 <= @tube_weight + @wall_weight + @animal / 20 - @sealed <= weight_limit(@animal, season)
 
   @add_ring(date, season)
-  @weighings.push(Weighing { load: @load(), limit: @limit(), animal: @animal })
   @wall_if_too_heavy()
+}
+
+// The shell partway through the week that `grow` would live: it has the week's ring, but no wall.
+pub fn Shell.before_wall(self, date: Date, season: Season, moved: Thirds) -> Shell {
+  require date > @today, not @is_adult()
+
+  var shell = copy self
+  shell.add_ring(date, season)
+  shell.gap = shell.next_chamber_volume() * moved / 3
+  shell
 }
 
 // The rim gains half as much again as the animal does, which leaves room for the next chamber.
@@ -206,16 +225,20 @@ fn Shell.add_ring(edit self, date: Date, season: Season) {
   @animal += growth
   @rim += room
   @tube_weight += weight
+  @weighings.push(Weighing { load: @load(), limit: @limit(), animal: @animal })
 }
 
 // The animal moves forward just far enough that the new chamber lifts the load and its own wall.
+fn Shell.next_chamber_volume(self) -> Int { @load() + @load() / 8 }
+
 fn Shell.wall_if_too_heavy(edit self) {
   proved require every chamber in @chambers { chamber.closed < @today }
 
   load = @load()
   if load <= @limit() { return }
-  wall_weight = load / 8
-  end = @sealed + load + wall_weight
+  volume = @next_chamber_volume()
+  wall_weight = volume - load
+  end = @sealed + volume
   @chambers.push(Chamber {
     number: @chambers.size + 1,
     closed: @today,
@@ -226,5 +249,6 @@ fn Shell.wall_if_too_heavy(edit self) {
   })
 
   @sealed = end
+  @gap = 0
   @wall_weight += wall_weight
 }
