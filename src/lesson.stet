@@ -1,0 +1,79 @@
+// A lesson on how some chambers were built: the scenes that it shows, and its script.
+import time { Date }
+import ./life { Life }
+import ./shell { Shell, Thirds }
+
+// Chamber 1 closes at hatching, so there's nothing to show before it.
+pub data Chambers { first: Int, last: Int } where 2 <= first <= last
+
+// An animal that's too heavy has been `weakened` by a lean season, or has `outgrown` its lift.
+pub table Step | half_seconds: Int {
+  growing      | 1
+  weakened     | 8
+  outgrown     | 8
+  moving       | 1
+  sealed       | 8
+}
+
+// What one frame shows.
+pub type Scene { pub readonly step: Step, pub readonly shell: Shell }
+
+// What the script says about one frame. The load is a percentage of the limit.
+pub data Line { step: Step, date: Date, load: Int, caption: Text }
+
+// Reads "33" or "32-34", for an animal that has so many chambers.
+pub fn Chambers.parse(text: Str, count: Int) -> Chambers? {
+  (from, to) = text.cut('-')
+  first = try from.parse_digits(10)
+  last = try (to else from).parse_digits(10)
+  if 2 <= first <= last <= count { Chambers { first, last } } else { none }
+}
+
+pub fn Scene.line(self) -> Line {
+  load = (100 * @shell.load()).ceil_div(@shell.limit())
+  caption = match @step {
+    :growing => "The animal grows, and adds a ring."
+    :weakened => "Too heavy: a lean season has weakened the animal."
+    :outgrown => "Too heavy: the animal has outgrown its lift."
+    :moving => "The animal moves forward."
+    :sealed => "Chamber {@shell.chambers.size} is sealed. The animal is weightless."
+  }
+
+  Line { step: @step, date: @shell.today, load, caption }
+}
+
+// Each scene holds a whole shell, so they're passed on as they come, and not kept.
+pub fn each_scene<E>(life: Life, chambers: Chambers, show: fn(Scene) fails E) {
+  var shell = life.hatchling()
+  while shell.chambers.size < chambers.first - 1 {
+    life.live_week(edit shell) catch _ { panic("the adult lived through this week") }
+  }
+
+  show(Scene { step: :sealed, shell })
+  while shell.chambers.size < chambers.last {
+    for scene in live_week(life, edit shell) { show(scene) }
+  }
+}
+
+fn live_week(life: Life, edit shell: Shell) -> List<Scene> {
+  earlier = copy shell
+  life.live_week(edit shell) catch _ { panic("the adult lived through this week") }
+  if shell.chambers.size == earlier.chambers.size { return [Scene { step: :growing, shell }] }
+
+  heavy = earlier.before_wall(shell.today, shell.season, 0)
+  is_weakened =
+    earlier.season == :rich and heavy.season == :lean and heavy.load() <= heavy.limit_in(:rich)
+  [
+    Scene { step: if is_weakened { :weakened } else { :outgrown }, shell: heavy },
+    Scene { step: :moving, shell: earlier.before_wall(shell.today, shell.season, 1) },
+    Scene { step: :moving, shell: earlier.before_wall(shell.today, shell.season, 2) },
+    Scene { step: :moving, shell: earlier.before_wall(shell.today, shell.season, 3) },
+    Scene { step: :sealed, shell },
+  ]
+}
+
+pub fn script(life: Life, chambers: Chambers) -> List<Line> {
+  var lines = List<Line>()
+  each_scene(life, chambers, scene => lines.push(scene.line()))
+  lines
+}
