@@ -1,10 +1,11 @@
-// Lays out one frame of the time-lapse.
+// Lays out one frame of a film.
 import markup
 import ./camera { Camera }
 import ./chart
 import ./coil { Coil }
 import ./cutaway
 import ./ledger
+import ./lesson { Line, Scene }
 import ./outside
 import ./shell { Shell }
 import ./svg { Point }
@@ -18,7 +19,7 @@ pub const opening =
   "<svg xmlns=\"http://www.w3.org/2000/svg\" viewBox=\"0 0 1600 1000\">\n<title>A shell on "
 
 // The adult only sets the scales, so that they hold still from frame to frame.
-pub fn draw(shell: Shell, adult: Shell, coil: Coil) -> Html {
+pub fn draw(shell: Shell, adult: Shell, coil: Coil, words: Html = "") -> Html {
   camera = Camera.on(shell, adult, coil)
   """
     <svg xmlns="http://www.w3.org/2000/svg" viewBox="0 0 1600 1000">
@@ -26,7 +27,7 @@ pub fn draw(shell: Shell, adult: Shell, coil: Coil) -> Html {
     {style}
     <linearGradient id="sea" x2="0" y2="1"><stop stop-color="#10394f"/><stop offset="1" stop-color="#061521"/></linearGradient>
     <rect width="1600" height="1000" fill="url(#sea)"/>
-    {heading(shell, coil)}
+    {heading(shell, coil)}{words}
     <text class="heading" x="40" y="138">OUTSIDE</text>
     {camera.show(outside.draw(shell, coil), outside_middle)}
     <text class="heading" x="660" y="138">CUTAWAY</text>
@@ -38,6 +39,17 @@ pub fn draw(shell: Shell, adult: Shell, coil: Coil) -> Html {
     </svg>
 
     """
+}
+
+pub fn draw_scene(scene: Scene, adult: Shell, coil: Coil) -> Html {
+  draw(scene.shell, adult, coil, lesson_words(scene.line()))
+}
+
+// They go between the title and the date. Their styles aren't in style.html, which the usual film
+// has too. The load has the color of the chart's line for it, or of the limit's once it's over.
+fn lesson_words(line: Line) -> Html {
+  color = if line.load > 100 { "#ff7d6e" } else { "#ffd27a" }
+  "<g class='lesson' font-size='25' text-anchor='middle'><text x='710' y='58' fill='#fff'>{line.caption}</text><text x='710' y='94' fill='{color}'>load {line.load}% of the limit</text></g>"
 }
 
 fn heading(shell: Shell, coil: Coil) -> Html {

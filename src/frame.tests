@@ -1,4 +1,5 @@
 import ./coil { Tightness }
+import ./lesson { Chambers }
 import ./picture { Panel, Picture, Shape, of_kind }
 import ./samples { Sample, Stage }
 
@@ -194,6 +195,62 @@ test "the newest chamber is dated for any coil, calendar and age" (
   coil = Coil { widening: F64(widening) / 100.0, tightness }
   life = samples.life_of(coil, "lean:{lean}w,rich:{rich}w")
   expect_newest_dated(Stage.at(coil, life, week).picture)
+}
+
+// The same, but by each letter's width in ems, rounded up from Helvetica's and Georgia's.
+fn tight_room_for(words: Shape) -> (Point, Point) {
+  if words.class == "heading" { return room_for(words) }
+  ems = words.text.char_list().sum(letter => match letter {
+    'i' | 'l' | 'j' | ' ' | '.' | ',' | ':' | 't' | 'f' => 0.3
+    'r' | '-' | '·' => 0.42
+    '0'..='9' => 0.62
+    'A'..='Z' | 'w' => 0.78
+    'm' | '%' | '—' | '●' => 1.0
+    else => 0.57
+  })
+
+  (low, high) = room_for(words)
+  (x, share) = (words.transform.origin.x, ems / (0.6 * F64(words.text.char_count())))
+  (Point { ..low, x: x + (low.x - x) * share }, Point { ..high, x: x + (high.x - x) * share })
+}
+
+fn expect_lesson_words(frame: Picture, line: Line) {
+  [words] = of_kind(frame.over, "lesson") else panic("a lesson's words are given once")
+  expect words.shapes.map(shape => shape.text) == [line.caption, "load {line.load}% of the limit"]
+  date = of_kind(frame.over, "entry")[0].shapes[2]
+  for shape in words.shapes {
+    expect font_size(shape) >= 1.5 * font_size(date)
+    expect shape.fill() is "#fff" | "#ffd27a" | "#ff7d6e"
+    room = tight_room_for(shape)
+    expect 0.0 < room.0.x and room.1.x < 1600.0 and 0.0 < room.0.y and room.1.y < 1000.0
+    expect are_apart(room, extent(frame.outside)) and are_apart(room, extent(frame.cutaway))
+    for other in frame.over.flat_map(piece => piece.shapes) {
+      if other == shape { continue }
+      taken = if other.text.is_empty() { (other.low, other.high) } else { tight_room_for(other) }
+      expect are_apart(room, taken)
+    }
+  }
+}
+
+test "a lesson's caption and load are large, in the frame, and clear of all else" {
+  // The first widening makes the longest heading.
+  (coil, number) = each(
+    (Coil { widening: 1.2000000000000002, tightness: 100 }, 2),
+    (Coil { widening: 3.0, tightness: 70 }, 33),
+    (Coil { widening: 3.0, tightness: 70 }, 36),
+    (Coil { widening: 1.2, tightness: 0 }, 38),
+    (Coil { widening: 10.0, tightness: 0 }, 38),
+  )
+  life = samples.life_of(coil, "rich:8m,lean:4m")
+  adult = life.adult()
+  var steps = Set<Text>()
+  lesson.each_scene(life, Chambers { first: number, last: number }, scene => {
+    if steps.has(scene.step.name) { return }
+    steps.add(scene.step.name)
+    expect_lesson_words(picture.read(draw_scene(scene, adult, coil).xml()), scene.line())
+  })
+
+  expect steps.size == 4
 }
 
 // The one line of text that contains these words.
