@@ -50,8 +50,12 @@ fn animation_of(style: Map<Text, Text>, sheet: Str) -> Animation {
   expect style.keys().all(name => name == "animation" or name.starts_with("--"))
   [name, period, steps, "infinite"] = (style.get("animation") else "").words().list()
     else panic("the tests can only follow an animation that runs forward for good")
-  ["@keyframes", defined, "\{", from, "100%", "\{", "transform:", move, "}", "}"] =
-    sheet.words().list() else panic("the tests can't follow {sheet}")
+  (defined, from, move) = match sheet.words().list() {
+    ["@keyframes", rule, "\{", start, "100%", "\{", "transform:", to, "}", "}"] => (rule, start, to)
+    ["@keyframes", rule, "\{", "100%", "\{", "transform:", to, "}", "}"] => (rule, "100%,", to)
+    else => panic("the tests can't follow {sheet}")
+  }
+
   expect name == defined
   shift = style.get(between("translateX(var(", move, "))")) else panic("{move} has no value")
   seconds = number(between("", period, "s"))
