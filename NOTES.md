@@ -62,6 +62,6 @@ None.
 - To decide whether a lean season is to blame, the load is compared with the limit that the animal
   would have in a rich week at the size that it is now.
 - The numbers in `--chambers` are plain digits, with no sign or spaces. A wrong one gets the message
-  `--chambers must be from 2 to 37, like 30 or 30-32`, in which only the 37 depends on the animal.
-  If the option has no value, or is given twice, it gets the same message as any other option.
+  `--chambers must be from 2 to 37, like 30 or 30-32`, whose example is 30-31 if the animal has only
+  31 chambers. If the option has no value, or is given twice, it's reported as any other would be.
 - `--frames` with `--chambers` is reported ahead of any other mistake, even in their own values.

@@ -1,13 +1,17 @@
-// Chooses the weeks that get a frame, and saves the frames in a folder.
+// Chooses a film's frames, and saves them in a folder.
 import file_details
 import io
+import markup
 import ./coil { Coil }
 import ./frame
+import ./lesson { Chambers }
 import ./life { Life }
 import ./player
 import ./shell { Shell }
 
 pub type FrameCount = Int where it >= 1
+
+pub type Film = time_lapse(FrameCount) | lesson(Chambers)
 
 // Something that this tool didn't make has a name that the film needs.
 pub data NameTaken { name: Text }
@@ -26,6 +30,8 @@ pub fn frame_weeks(wanted: FrameCount, last_week: Size) -> List<Int> {
 }
 
 fn frame_name(number: Int) -> Text { "frame-{number.zero_pad(4)}.svg" }
+
+fn frame_names(count: Int) -> List<Text> { List.filled_by(count, at => frame_name(at + 1)) }
 
 fn is_frame_name(name: Str) -> Bool {
   digits = name.trim_prefix("frame-").trim_suffix(".svg")
@@ -89,7 +95,7 @@ fn wait_for_turn(folder: Path) -> io.Lock? {
 }
 
 // Returns how many frames were saved.
-pub fn save(folder: Path, life: Life, adult: Shell, coil: Coil, wanted: FrameCount) -> Int {
+pub fn save(folder: Path, life: Life, adult: Shell, coil: Coil, film: Film) -> Int {
   // A refused run removes and saves nothing.
   claim before io.remove(_, _) { check_names(folder) returned _ }
   claim before io.save_new(_, _, _) { check_names(folder) returned _ }
@@ -97,23 +103,52 @@ pub fn save(folder: Path, life: Life, adult: Shell, coil: Coil, wanted: FrameCou
   // The old frames are gone before a new one is saved, so two shells are never mixed.
   claim before io.save_new(_, _, _) { remove_film(folder) returned _ }
 
-  weeks = frame_weeks(wanted, adult.rings.size)
-  names = List.filled_by(weeks.size, at => frame_name(at + 1))
+  (names, playing) = film.plan(life, adult)
   io.make_folders(folder)
   _lock = wait_for_turn(folder)
   check_names(folder, [player_name] + names)
   remove_film(folder, names)
-  var shell = life.hatchling()
-  for at, week in weeks {
-    while shell.rings.size < week {
-      life.live_week(edit shell) catch _ { panic("the adult lived through this week") }
+  var saved = 0
+  film.each_frame(life, adult, coil, picture => {
+    save_new(folder, names[saved], picture.xml())
+    saved += 1
+  })
+
+  save_new(folder, player_name, playing.xml())
+  saved
+}
+
+// The names of the film's frames, and the player for them.
+fn Film.plan(self, life: Life, adult: Shell) -> (List<Text>, Html) {
+  match self {
+    :time_lapse(wanted) => {
+      names = frame_names(frame_weeks(wanted, adult.rings.size).size)
+      (names, player.draw(names))
     }
-
-    save_new(folder, names[at], frame.draw(shell, adult, coil).xml())
+    :lesson(chambers) => {
+      script = lesson.script(life, chambers)
+      names = frame_names(script.size)
+      paced = List.filled_by(script.size, at => (names[at], script[at].step.half_seconds))
+      (names, player.draw_paced(paced))
+    }
   }
+}
 
-  save_new(folder, player_name, player.draw(names).xml())
-  weeks.size
+fn Film.each_frame(self, life: Life, adult: Shell, coil: Coil, add: fn(Html) fails io.Error) {
+  match self {
+    :time_lapse(wanted) => {
+      var shell = life.hatchling()
+      for week in frame_weeks(wanted, adult.rings.size) {
+        while shell.rings.size < week {
+          life.live_week(edit shell) catch _ { panic("the adult lived through this week") }
+        }
+
+        add(frame.draw(shell, adult, coil))
+      }
+    }
+    :lesson(chambers) =>
+      lesson.each_scene(life, chambers, scene => add(frame.draw_scene(scene, adult, coil)))
+  }
 }
 
 test frame_weeks {

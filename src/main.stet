@@ -1,14 +1,15 @@
 // shell-rooms FOLDER [OPTIONS]
 //
 // Grows a shell, saves a time-lapse of it in FOLDER, and prints the date on which each chamber
-// closed.
+// closed. With --chambers, it saves a lesson on those chambers instead, and prints its script.
 import cli
 import io
 import system
 import time { Date }
 import ./calendar { Calendar }
 import ./coil { Coil, Tightness, Widening }
-import ./film { FrameCount }
+import ./film { Film, FrameCount }
+import ./lesson { Chambers, Line }
 import ./life { Life }
 import ./shell { Shell }
 
@@ -43,11 +44,14 @@ data Options {
   hatched: Date = Date { year: 2020, month: 3, day: 1 },
   // how many frames to save, up to one for each week
   frames: FrameCount = 120,
+  // save a lesson on how these chambers were built, like 33 or 32-34, and print its script
+  chambers: Text?,
 }
 
 Options is cli.Cli {
   folder as "FOLDER",
   calendar as "--calendar SEASONS",
+  chambers as "--chambers RANGE",
   hatched as "--hatched DATE",
   widening as "--widening TIMES"
 }
@@ -63,6 +67,32 @@ fn chamber_list(shell: Shell) -> Text {
   list
 }
 
+fn script_text(script: [Line]) -> Text {
+  var text = "frame  date        load  caption\n"
+  for at, line in script {
+    number = "{at + 1}".pad_start(5)
+    load = "{line.load}%".pad_start(4)
+    text.add("{number}  {line.date}  {load}  {line.caption}\n")
+  }
+
+  text
+}
+
+// Options can't tell this of a value that's wrong, or that's the default.
+fn is_given(option: Str) -> Bool {
+  for argument in Env.args() {
+    if argument == "--" { break }
+    if argument.cut('=').0 == option { return true }
+  }
+
+  false
+}
+
+// A well-fed, tight coil has only 31 chambers, and the example shouldn't be one that's refused.
+fn wrong_chambers(count: Int) -> cli.Error {
+  cli.invalid(name, "--chambers must be from 2 to {count}, like 30 or 30-{min(count, 32)}")
+}
+
 fn name_taken(folder: Str, file: Str) -> LogLine {
   path = system.unquoted_line("{folder.trim_suffix("/")}/{file}")
   "{name}: {path} wasn't made by this tool, so move it or choose another folder"
@@ -74,6 +104,10 @@ fn main() -> u8 {
     filmed.heaviness == shape.heaviness() and grown.heaviness == shape.heaviness()
   }
 
+  if is_given("--frames") and is_given("--chambers") {
+    return cli.report(cli.invalid(name, "--frames can't be used with --chambers"))
+  }
+
   options = cli.read<Options>(name) catch e { return cli.report(e) }
   calendar = Calendar.parse(options.calendar)
     else return cli.report(cli.invalid(name, "--calendar must be like rich:8m,lean:6w"))
@@ -83,14 +117,26 @@ fn main() -> u8 {
     return cli.report(cli.invalid(name, "--hatched is too late to grow up by the year 9999"))
   }
 
-  saved = film.save(options.folder.path(), life, adult, coil, options.frames) catch e {
+  wanted: Film = if options.chambers is some(text) {
+    count = adult.chambers.size
+    :lesson(Chambers.parse(text, count) else return cli.report(wrong_chambers(count)))
+  } else {
+    :time_lapse(options.frames)
+  }
+
+  saved = film.save(options.folder.path(), life, adult, coil, wanted) catch e {
     return match e {
       film.NameTaken(taken) => io.report(1, name_taken(options.folder.text(), taken.name))
       io.Error(problem) => io.report(1, "{name}: couldn't save the frames: {problem}")
     }
   }
 
-  Console.print(chamber_list(adult).trim_end())
+  printed = match wanted {
+    :time_lapse(_) => chamber_list(adult)
+    :lesson(chambers) => script_text(lesson.script(life, chambers))
+  }
+
+  Console.print(printed.trim_end())
   io.print_error("Saved {saved.with_noun("frame", "frames")} in {options.folder.text()}")
   0
 }

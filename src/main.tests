@@ -8,6 +8,7 @@ import server/scenarios {
 }
 import ./frame as drawing
 import ./playback
+import ./samples
 
 fn with_tool(scene: fn()) { scenarios.run(main, autostart: false, scene) }
 
@@ -533,5 +534,123 @@ test "a disk that has no locks can still be saved to" with scenarios {
     main_host().edit_disk(disk => { disk.has_flock = false })
     expect run_command("out --frames 1").exit_code == 0
     expect frame(1).contains("2029-02-10")
+  })
+}
+
+const range_message = "--chambers must be from 2 to 37, like 30 or 30-32"
+const clash_message = "--frames can't be used with --chambers"
+
+test "a wrong lesson is refused, and changes nothing" with scenarios {
+  (arguments, message) = each(
+    ("--chambers 36-38", range_message),
+    ("--chambers 34-32", range_message),
+    ("--chambers 1", range_message),
+    ("--chambers -3", range_message),
+    ("--chambers=", range_message),
+    ("--chambers 1-3 --calendar rich:1w", "--chambers must be from 2 to 34, like 30 or 30-32"),
+    ("--chambers 32 --calendar rich:1w --tightness 100", "from 2 to 31, like 30 or 30-31"),
+    ("--chambers 33 --frames 120", clash_message),
+    ("--frames 0 --chambers 33", clash_message),
+    ("--frames=many --chambers=99", clash_message),
+  )
+  with_tool(() => {
+    expect run_command("out --frames 1").exit_code == 0
+    before = entries()
+    for folder in ["out", "fresh"] {
+      result = run_command("{folder} {arguments}")
+      expect result.exit_code == 2 and result.stdout == "" and result.stderr.contains(message)
+    }
+
+    expect entries() == before
+    expect not main_host().run_function(() => io.exists("fresh") catch e { panic("{e}") })
+  })
+}
+
+test "a folder may be named like an option" with scenarios {
+  with_tool(() => {
+    expect run_command("--chambers 2 -- --frames").exit_code == 0
+  })
+}
+
+test "a lesson needs the names of its own frames, and no others" with scenarios {
+  with_tool(() => {
+    write_file("out/frame-0015.svg", jellyfish)
+    expect run_command("out --chambers 33").stderr == "Saved 14 frames in out\n"
+    before = entries()
+    expect run_command("out --chambers 34") == refusal("out/frame-0015.svg")
+    expect entries() == before and frame(15) == jellyfish
+  })
+}
+
+test "either kind of film replaces the other" with scenarios {
+  with_tool(() => {
+    for options in ["--frames 20", "--chambers 2", "--frames 2"] {
+      saved = run_command("out {options}").stderr
+      expect saved == "Saved {entries().size - 1} frames in out\n"
+      expect run_command("fresh{entries().size} {options}").exit_code == 0
+      expect film_in("out") == film_in("fresh{entries().size}")
+    }
+  })
+}
+
+// A frame without a lesson's words, and then those words.
+fn lift_words(picture: Str) -> (Text, List<Text>) {
+  (above, some(rest)) = picture.cut_text("<g class='lesson'") else panic("it has a lesson's words")
+  (words, some(below)) = rest.cut_text("</g>") else panic("their group ends")
+  lines = words.split_text("</text>").map(text => "{text.cut_last('>').1 else ""}")
+  ("{above}{below}", lines.filter(line => line != ""))
+}
+
+test "a lesson's frames are those of its script, and of the usual film if their week is over"
+    with scenarios {
+  (options, coil, calendar) = each(
+    ("--chambers 33", Coil { widening: 3.0, tightness: 70 }, "rich:8m,lean:4m"),
+    (
+      "--chambers 2-4 --widening 2.2 --tightness 10 --calendar lean:3w,rich:5m",
+      Coil { widening: 2.2, tightness: 10 },
+      "lean:3w,rich:5m",
+    ),
+  )
+  life = samples.life_of(coil, calendar)
+  adult = life.adult()
+  with_tool(() => {
+    script = run_command("out {options}").stdout.lines()[1..].map(line => "{line}")
+    expect script.size >= 14 and entries().size == script.size + 1
+    var moved = 0
+    for at, line in script {
+      (date, load, caption) = (line[7..17], line[19..23].trim(), line[25..])
+      (picture, words) = lift_words(frame(at + 1))
+      expect words == [caption, "load {load} of the limit"]
+      expect picture.contains("<title>A shell on {date}<") and picture.contains(">{date}</text>")
+
+      week = adult.rings.count(ring => "{ring.date}" <= date)
+      var shell = samples.shell_at(life, week)
+      if caption.starts_with("Too heavy") or caption == "The animal moves forward." {
+        shell = samples.shell_at(life, week - 1).before_wall(shell.today, shell.season, moved)
+        moved = (moved + 1) % 4
+      }
+
+      expect picture == drawing.draw(shell, adult, coil).xml()
+    }
+  })
+}
+
+test "a lesson's player holds a too-heavy or sealed frame for 4 seconds, and others for a half"
+    with scenarios {
+  (chambers, held, period) = each(("33", [1, 10, 14], 17.5), ("2", [1, 12, 16], 18.5))
+  with_tool(() => {
+    count = run_command("out --chambers {chambers}").stdout.lines().size - 1
+    player = playback.read(read_file("out/timelapse.svg") else panic("the player is missing"))
+    var from = 0.0
+    for number in 1..=count {
+      until = from + if held.has(number) { 4.0 } else { 0.5 }
+      for seconds in [from + 0.001, until - 0.001, period + from + 0.001] {
+        expect player.showing(seconds) == "./frame-{number.zero_pad(4)}.svg"
+      }
+
+      from = until
+    }
+
+    expect from == period
   })
 }

@@ -32,3 +32,12 @@ with tempfile.TemporaryDirectory(dir=".") as folder:
     frames = grow(folder, "lean:1w", 1.2, 0, frames=2**63 - 1)
     assert len(frames) == 1089
     check(frames[-1])
+
+# The longest lesson is on every chamber of that life but the first, and has four more frames for each.
+with tempfile.TemporaryDirectory(dir=".") as folder:
+    options = "--calendar lean:1w --widening 1.2 --tightness 0 --chambers 2-61"
+    run = subprocess.run([os.environ["PROGRAM"], folder, *options.split()], check=True, capture_output=True)
+    frames = sorted(pathlib.Path(folder).glob("frame-*.svg"))
+    assert len(frames) == len(run.stdout.splitlines()) - 1 == 1321
+    for path in [*frames[-5:], pathlib.Path(folder, "timelapse.svg")]:
+        check(path)
