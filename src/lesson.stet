@@ -17,12 +17,19 @@ pub table Step | half_seconds: Int {
 
 // What one frame shows.
 pub type Scene { pub readonly step: Step, pub readonly shell: Shell }
+  // The load is over the limit just while the animal is too heavy or moving.
+  claim (@shell.load() > @shell.limit()) == (@step is :weakened | :outgrown | :moving)
+
+  // A sealed animal is as weightless as its caption says.
+  claim if @step == :sealed { @shell.load() == 0 }
 
 // What the script says about one frame. The load is a percentage of the limit.
 pub data Line { step: Step, date: Date, load: Int, caption: Text }
 
 // Reads "33" or "32-34", for an animal that has so many chambers.
 pub fn Chambers.parse(text: Str, count: Int) -> Chambers? {
+  claim if result is some(chambers) { 2 <= chambers.first <= chambers.last <= count }
+
   (from, to) = text.cut('-')
   first = try from.parse_digits(10)
   last = try (to else from).parse_digits(10)
@@ -30,6 +37,13 @@ pub fn Chambers.parse(text: Str, count: Int) -> Chambers? {
 }
 
 pub fn Scene.line(self) -> Line {
+  claim result.step == @step and result.date == @shell.today
+
+  // The load is rounded up, so it's never shown as 100% when it's over the limit.
+  claim (result.load - 1) * @shell.limit() < 100 * @shell.load() <= result.load * @shell.limit()
+  claim (result.load > 100) == (@step is :weakened | :outgrown | :moving)
+  claim if @step == :sealed { result.load == 0 }
+
   load = (100 * @shell.load()).ceil_div(@shell.limit())
   caption = match @step {
     :growing => "The animal grows, and adds a ring."
@@ -46,6 +60,8 @@ pub fn Scene.line(self) -> Line {
 pub fn each_scene<E>(life: Life, chambers: Chambers, show: fn(Scene) fails E) {
   var shell = life.hatchling()
   while shell.chambers.size < chambers.first - 1 {
+    invariant shell.chambers.size < chambers.first - 1 or shell.load() == 0
+
     life.live_week(edit shell) catch _ { panic("the adult lived through this week") }
   }
 
@@ -56,6 +72,35 @@ pub fn each_scene<E>(life: Life, chambers: Chambers, show: fn(Scene) fails E) {
 }
 
 fn live_week(life: Life, edit shell: Shell) -> List<Scene> {
+  // A week has one scene, or five if it has a wall. The last shows the shell as the week leaves it.
+  claim result.size == if shell.chambers.size > old shell.chambers.size { 5 } else { 1 }
+  claim result[result.size - 1].shell == shell
+  claim result[result.size - 1].step == if result.size == 5 { :sealed } else { :growing }
+
+  // Before that, the animal is too heavy, and then moves to the wall's place by thirds. It already
+  // has the week's date, ring and size, but not its chamber.
+  claim if result.size == 5 {
+    result[0].step is :weakened | :outgrown and every at in 1..4 { result[at].step == :moving }
+  }
+
+  claim every at in 0..result.size - 1 {
+    result[at].shell.gap == (shell.sealed - old shell.sealed) * at / 3
+  }
+
+  claim every at in 0..result.size - 1 {
+    result[at].shell.today == shell.today
+      and result[at].shell.rim == shell.rim
+      and result[at].shell.animal == shell.animal
+      and result[at].shell.chambers == old shell.chambers
+  }
+
+  // A lean season is blamed just when it has begun this week, and a rich one would have been borne.
+  claim (result[0].step == :weakened)
+    == (result.size == 5
+      and old shell.season == :rich
+      and shell.season == :lean
+      and 100 * result[0].shell.load() <= 11 * shell.animal)
+
   earlier = copy shell
   life.live_week(edit shell) catch _ { panic("the adult lived through this week") }
   if shell.chambers.size == earlier.chambers.size { return [Scene { step: :growing, shell }] }

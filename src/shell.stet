@@ -158,7 +158,7 @@ pub fn Shell.grow(edit self, date: Date, season: Season) {
   require date > @today, not @is_adult(), @gap == 0
 
   claim @rings.size == old @rings.size + 1 and @animal > old @animal
-  claim @today == date and @season == season
+  claim @today == date and @season == season and @gap == 0
 
   // The animal grows by 3% or 1%. The week's ring adds half as much room again as that, and weighs
   // in proportion to it.
@@ -168,6 +168,8 @@ pub fn Shell.grow(edit self, date: Date, season: Season) {
     and ring.season == season
     and 0 <= 2 * (ring.end - ring.start) - 3 * (@animal - old @animal) <= 1
     and ring.weight == (ring.end - ring.start) * @heaviness / 1000
+  claim 0 <= 2 * (@rim - old @rim) - 3 * (@animal - old @animal) <= 1
+  claim @tube_weight == old @tube_weight + (@rim - old @rim) * @heaviness / 1000
 
   // A wall is added just when the new ring and flesh take the load over the limit, and the chamber
   // behind it is dated that day.
@@ -184,6 +186,10 @@ pub fn Shell.grow(edit self, date: Date, season: Season) {
     chamber.season == season
       and @sealed == @tube_weight + @wall_weight + @animal / 20
       and chamber.wall_weight == (chamber.end - chamber.start) / 9
+  }
+
+  claim if @chambers.size > old @chambers.size {
+    @sealed - old @sealed == (@tube_weight + @animal / 20 + old @wall_weight - old @sealed) * 9 / 8
   }
 
   // The weighing that's kept for the chart is the one that decided on the wall.
@@ -204,6 +210,14 @@ pub fn Shell.grow(edit self, date: Date, season: Season) {
 // The shell partway through the week that `grow` would live: it has the week's ring, but no wall.
 pub fn Shell.before_wall(self, date: Date, season: Season, moved: Thirds) -> Shell {
   require date > @today, not @is_adult()
+
+  claim result.today == date and result.season == season
+  claim result.chambers == @chambers and result.sealed == @sealed
+  claim result.animal == @animal * (if season == :rich { 103 } else { 101 }) / 100
+  claim 0 <= 2 * (result.rim - @rim) - 3 * (result.animal - @animal) <= 1
+  claim result.wall_weight == @wall_weight
+    and result.tube_weight == @tube_weight + (result.rim - @rim) * @heaviness / 1000
+  claim result.gap == result.load() * 9 / 8 * moved / 3
 
   var shell = copy self
   shell.add_ring(date, season)
