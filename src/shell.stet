@@ -211,8 +211,12 @@ pub fn Shell.grow(edit self, date: Date, season: Season) {
 pub fn Shell.before_wall(self, date: Date, season: Season, moved: Thirds) -> Shell {
   require date > @today, not @is_adult()
 
-  claim result.today == date and result.season == season
+  // What's laid down stays, and gains a ring.
+  claim result.rings.size == @rings.size + 1 and result.rings[..@rings.size] == @rings
   claim result.chambers == @chambers and result.sealed == @sealed
+
+  // It has grown just as it would in `grow`, and gone its share of the way to that wall's place.
+  claim result.today == date and result.season == season
   claim result.animal == @animal * (if season == :rich { 103 } else { 101 }) / 100
   claim 0 <= 2 * (result.rim - @rim) - 3 * (result.animal - @animal) <= 1
   claim result.wall_weight == @wall_weight
