@@ -10,6 +10,7 @@ Build it with `stet build`, which writes tmp/main. Then:
     tmp/main nautilus
     tmp/main rams-horn --widening 2.2 --tightness 10
     tmp/main famine --calendar rich:60m,lean:24m --hatched 1990-06-01 --frames 30
+    tmp/main lesson --chambers 32-34
 
 The first writes nautilus/frame-0001.svg to frame-0120.svg, about 36 MB in all. Open
 nautilus/timelapse.svg in a browser to play them.
@@ -28,12 +29,30 @@ replaced or removed: keep it in another folder.
 | `--calendar` | rich:8m,lean:4m | Seasons in weeks (`w`) or months (`m`). They start at hatching, and repeat. |
 | `--hatched` | 2020-03-01 | The day that the animal hatches. |
 | `--frames` | 120 | How many frames, up to one for each week. With 1, it's just the adult. |
+| `--chambers` | | Saves a lesson on one chamber or a range, from 2 to the animal's last. Not with `--frames`. |
 
 It exits with 2 for a wrong option, with 1 if it's refused or can't save the frames, and with 101 if
-it saved them but can't print the list.
+it saved them but can't print the list or the script.
 
 A browser holds every frame in memory to play them. Chromium takes about 1 GB for the usual 120, and
 3.5 GB for 468.
+
+## Lessons
+`--chambers 33` saves a lesson on how that chamber was built, in place of the usual film. It's the
+same animal, and either kind of film replaces the other. It runs from the sealing of the chamber
+before its first to the sealing of its last. A week without a wall has one frame. A week with a wall
+has five: the animal is too heavy, moves forward in three steps, and seals the chamber.
+
+Each frame has a caption, which says why the animal is too heavy when it is, and gives its load as a
+share of that week's limit, rounded up. The player rests for 4 seconds on a too-heavy or sealed
+frame, and shows any other for half a second. In place of the list of chambers, a script is printed:
+
+    frame  date        load  caption
+        1  2027-09-04    0%  Chamber 32 is sealed. The animal is weightless.
+        2  2027-09-11   12%  The animal grows, and adds a ring.
+      ...
+       10  2027-11-06  132%  Too heavy: a lean season has weakened the animal.
+       11  2027-11-06  132%  The animal moves forward.
 
 ## The model
 The numbers are made up for teaching, to give something like a nautilus.
@@ -55,7 +74,7 @@ These hold in the model (src/shell.stet), for every run of seasons and every coi
 - A week adds one wall if it takes the load over the limit, and none otherwise. The wall leaves the
   animal weightless, and the weighing that's kept for the chart is the one that decided on it.
 - No week ends with the load over the limit, or with more lift than weight.
-- The living space is never smaller than the animal.
+- The living space is never smaller than the animal, and the animal never moves out of it.
 - Chambers are numbered from 1 with no gaps. Each has one closing date, the day of its wall, which
   is later than that of the one before.
 - Each pigment band that's still on the shell goes on in the next ring from just where it ended,
@@ -74,6 +93,15 @@ Beyond the model:
   weight is for each tightness is only tested.
 - The stretch of the coil that the body is drawn in holds just the animal's volume, and lies
   between the last wall and the rim.
+- A lesson has one scene for a week without a wall, and five for a week with one: too heavy, three
+  moving and sealed. The last has the shell as that week leaves it. The other four have the week's
+  date, rim and animal, and only the old chambers. In them the animal's back is none, a third, two
+  thirds and all of the way to the new wall, to the nanoliter. Which weeks a lesson covers is only
+  tested.
+- A scene's load is its share of the limit, rounded up. It's over 100% just when the animal is too
+  heavy or moving, and 0% when it's sealed.
+- A lean season is blamed just when it follows a rich week, and a rich week's limit would have
+  allowed the load. The captions' words are only tested.
 - A file is only removed after a check has said that it's the tool's, and only renamed if this run
   saved it. Files are only saved by calls that won't replace anything. That the check knows the
   tool's files from others is only tested.
@@ -86,8 +114,9 @@ don't say that a run finishes, or that it can't panic.
 
 ## What's only tested
 The pictures are tested on seven shells, which include the corners of the options' ranges, at six
-ages each. The tests read each frame's SVG back (src/picture.tests), apply its styles, gradients
-and transforms, and look at what's on top at chosen points. They check that:
+ages each, and partway through some weeks that have a wall. The tests read each frame's SVG back
+(src/picture.tests), apply its styles, gradients and transforms, and look at what's on top at chosen
+points. They check that:
 
 - Old shell keeps its shape and color from frame to frame.
 - Rings, bands, chambers and walls are where the model has them, and can be seen, unless a later
@@ -98,7 +127,11 @@ and transforms, and look at what's on top at chosen points. They check that:
 - The newest chamber has its number and date once, inside it or at the end of a line from it, in
   words that are clear of all else. That's also tested on coils, calendars and ages drawn at random.
 - The readout and the chart give the model's numbers, and the ruler is to scale. The chart marks a
-  wall just where the load crosses the limit.
+  wall just where the load crosses the limit, once that wall is built.
+- A wall's five frames have one date, ring and camera. The animal and its head move by thirds, with
+  living space behind them, and the new chamber isn't drawn, listed or counted until it's sealed.
+- A lesson's caption and load are large enough, and clear of all else by an estimate of each
+  letter's width. That's tested on four coils.
 
 That reader isn't a browser. It stops at any SVG that it doesn't know, so teach it what you add. It
 doesn't blend see-through paint or lay out letters.
@@ -107,8 +140,12 @@ These are only tested too:
 
 - The printed list, against a plain version of the model above, for several coils and calendars.
 - That the saved frames are those of the chosen weeks and options, and agree with the printed list.
-- That timelapse.svg shows its frames whole and in order, all but the last in 16 seconds and the
-  last for 4, and then repeats. A second reader (src/playback.tests) plays it, and not a browser.
+- A lesson's script, against a plain version of its rules, for calendars and ranges drawn at random.
+- That a lesson's saved frames have the date, load and caption of their lines, and that a growing or
+  sealed one is the usual film's picture for its date, byte for byte, apart from those words.
+- That timelapse.svg shows its frames whole and in order, and then repeats: at a lesson's pace, or
+  else all but the last in 16 seconds and the last for 4. A second reader (src/playback.tests) plays
+  it, and not a browser.
 - Reading the calendar, and finding each week's season.
 - The coil's geometry.
 - The options, and saving and removing files.
@@ -118,4 +155,5 @@ These are only tested too:
 Checking a file and removing it are two steps. So if another program saves over one of the old
 film's files in the instant between them, what it saved is lost.
 
-That each week comes after the last, and that an adult grows no more, is also checked at run time.
+That each week comes after the last and begins with the animal against its wall, and that an adult
+grows no more, is also checked at run time.
