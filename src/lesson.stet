@@ -106,6 +106,11 @@ fn live_week(life: Life, edit shell: Shell) -> List<Scene> {
   if shell.chambers.size == earlier.chambers.size { return [Scene { step: :growing, shell }] }
 
   heavy = earlier.before_wall(shell.today, shell.season, 0)
+
+  // The week grows alike both times, so the animal is heading for the very place that the wall has.
+  prove heavy.rim == shell.rim
+  prove shell.sealed - earlier.sealed == heavy.load() * 9 / 8
+
   is_weakened =
     earlier.season == :rich and heavy.season == :lean and heavy.load() <= heavy.limit_in(:rich)
   [
