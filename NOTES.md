@@ -1,7 +1,11 @@
 # Notes
 
 ## Open questions about the spec
-None.
+- What should a tag do that's too heavy for the animal to float? The ticket allows up to 100 g from
+  the first week, but its wall, "just far enough along to be weightless again", can leave less
+  living space than the animal needs (rule 3). Leaving the wall out would sink it (rule 5), and the
+  rings can't grow to make room (rule 15). For now such a tag is refused. The usual animal has room
+  for a wall with a tag of about 2% of its volume, which is 15 g when it's grown.
 
 ## Rules that must always hold
 1. Shell that's already laid down never changes shape or color.
@@ -23,6 +27,10 @@ None.
 12. A frame shows a load over 100% only when it's too heavy or moving, and each wall built in a
     lesson comes after just those four frames.
 13. Each frame's date, load and caption are those of its line in the lesson's script.
+14. Until a tag goes on, the shell and its chambers are just those of the animal without one.
+15. A tag never changes a ring, or the day that the animal is grown.
+16. A tag goes on in the first week that ends on or after its date, and stays on. From that week it
+    counts in the weight and the load everywhere, and every frame says that it's carried.
 
 ## Other rules that a user would notice
 - The usual film runs from hatching until the animal is an adult, so a lean calendar gives a longer
@@ -63,5 +71,14 @@ None.
   would have in a rich week at the size that it is now.
 - The numbers in `--chambers` are plain digits, with no sign or spaces. A wrong one gets the message
   `--chambers must be from 2 to 37, like 30 or 30-32`, whose example is 30-31 if the animal has only
-  31 chambers. If the option has no value, or is given twice, it's reported as any other would be.
+  31 chambers. If the option has no value, it's reported as any other would be.
+- If an option is given twice, the last one counts. Only a second `--tag` is refused.
 - `--frames` with `--chambers` is reported ahead of any other mistake, even in their own values.
+- A tag is refused if any wall that it calls for, in its first week or a later one, would leave the
+  animal too little living space. That's so even for a lesson that ends before that wall. The run
+  exits with 2 and changes nothing, and the message names `--tag` and that wall's date.
+- A tag's weight has a digit on each side of any point, so `.5` and `6.` are refused. Every wrong
+  value gets the same message, which has the ranges of both the date and the weight.
+- A tag's words are above the outside view, on the line of its heading.
+- The chart's top is at 13%. If a tag takes the load above that, it's the next multiple of 5% that
+  holds the life's highest load.
