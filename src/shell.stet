@@ -40,6 +40,9 @@ pub data Weighing { load: Int, limit: Int, animal: Size }
 // How much of the way the animal has gone to the place of its next wall.
 pub type Thirds = Int where 0 <= it <= 3
 
+// With its tag, the animal would need so large a chamber that it wouldn't fit in front of the wall.
+pub data NoRoom { date: Date }
+
 pub type Shell {
   pub readonly heaviness: Heaviness,
   pub readonly today: Date,
@@ -54,6 +57,8 @@ pub type Shell {
   pub readonly sealed: Size = 0,
   // How far the animal's back is from the last wall, which it only leaves to build the next.
   pub readonly gap: Size = 0,
+  // This is 0 until a tag goes on.
+  pub readonly tag_weight: Size = 0,
   tube_weight: Size,
   wall_weight: Size = 0,
 }
@@ -87,9 +92,9 @@ pub type Shell {
   claim @wall_weight == @chambers.sum(chamber => chamber.wall_weight)
 
   // The chambers never lift more than there is to lift.
-  claim @sealed <= @tube_weight + @wall_weight + @animal / 20
+  claim @sealed <= @tube_weight + @wall_weight + @animal / 20 + @tag_weight
 
-  // These proportions are why a wall always leaves room for the animal.
+  // These proportions are why a wall always leaves room for an animal that has no tag.
   claim @animal >= hatchling_animal and 2 * @rim >= 3 * @animal
   claim 1000 * @tube_weight <= 260 * @rim and 9 * @wall_weight <= @sealed
 
@@ -104,12 +109,18 @@ pub type Shell {
   // Whatever adds a wall, the animal would be over its limit without it.
   claim every method {
     if @chambers.size > old @chambers.size {
-      @tube_weight + @animal / 20 + old @wall_weight - old @sealed > weight_limit(@animal, @season)
+      @tube_weight + @animal / 20 + @tag_weight + old @wall_weight - old @sealed
+        > weight_limit(@animal, @season)
     }
   }
 
   // The shell stays as dense as it began.
   claim every method { @heaviness == old @heaviness }
+
+  // A tag stays on.
+  claim every method {
+    if old @tag_weight > 0 { @tag_weight == old @tag_weight }
+  }
 
 // A hungry animal grows more slowly, and can hold up less. Both are percentages of its volume.
 table weekly_growth(season: Season) -> Int {
@@ -127,6 +138,11 @@ spec fn weight_limit(animal: Int, season: Season) -> Int {
   if season == :rich { animal * 11 / 100 } else { animal * 7 / 100 }
 }
 
+// The load with a week's new ring and flesh, and any tag, but only the earlier chambers.
+spec fn trial_load(now: Shell, earlier: Shell) -> Int {
+  now.tube_weight + now.animal / 20 + now.tag_weight + earlier.wall_weight - earlier.sealed
+}
+
 // A hatchling has no chamber to lift it, so it's over the limit, and seals its first at once.
 pub fn Shell.hatch(date: Date, season: Season, heaviness: Heaviness) -> Shell {
   claim result.chambers.size == 1 and result.chambers[0].closed == date
@@ -135,6 +151,7 @@ pub fn Shell.hatch(date: Date, season: Season, heaviness: Heaviness) -> Shell {
   claim result.chambers[0].wall_weight == result.sealed / 9
   claim result.today == date and result.season == season and result.chambers[0].season == season
   claim result.animal == 14_000 and result.heaviness == heaviness and result.rings.is_empty()
+  claim result.tag_weight == 0
 
   tube_weight = hatchling_volume * heaviness / 1000
   var shell = Shell { heaviness, today: date, season, tube_weight }
@@ -145,7 +162,7 @@ pub fn Shell.hatch(date: Date, season: Season, heaviness: Heaviness) -> Shell {
 pub fn Shell.is_adult(self) -> Bool { @animal >= adult_animal }
 
 // Flesh is only a twentieth denser than the sea.
-pub fn Shell.weight(self) -> Int { @tube_weight + @wall_weight + @animal / 20 }
+pub fn Shell.weight(self) -> Int { @tube_weight + @wall_weight + @animal / 20 + @tag_weight }
 
 pub fn Shell.load(self) -> Int { @weight() - @sealed }
 
@@ -153,12 +170,13 @@ pub fn Shell.limit(self) -> Int { @limit_in(@season) }
 
 pub fn Shell.limit_in(self, season: Season) -> Int { @animal * strength(season) / 100 }
 
-// Lives the week that ends on `date`.
-pub fn Shell.grow(edit self, date: Date, season: Season) {
-  require date > @today, not @is_adult(), @gap == 0
+// Lives the week that ends on `date`, carrying a tag of that weight. If it fails, the shell is left
+// partway through the week.
+pub fn Shell.grow(edit self, date: Date, season: Season, tag_weight: Size = 0) {
+  require date > @today, not @is_adult(), @gap == 0, @tag_weight == 0 or tag_weight == @tag_weight
 
   claim @rings.size == old @rings.size + 1 and @animal > old @animal
-  claim @today == date and @season == season and @gap == 0
+  claim @today == date and @season == season and @gap == 0 and @tag_weight == tag_weight
 
   // The animal grows by 3% or 1%. The week's ring adds half as much room again as that, and weighs
   // in proportion to it.
@@ -171,10 +189,15 @@ pub fn Shell.grow(edit self, date: Date, season: Season) {
   claim 0 <= 2 * (@rim - old @rim) - 3 * (@animal - old @animal) <= 1
   claim @tube_weight == old @tube_weight + (@rim - old @rim) * @heaviness / 1000
 
-  // A wall is added just when the new ring and flesh take the load over the limit, and the chamber
-  // behind it is dated that day.
-  claim if @tube_weight + @animal / 20 + old @wall_weight - old @sealed
-      > weight_limit(@animal, season) {
+  // The week fails just when it needs a wall that would leave too little room. That takes a tag.
+  claim fails
+    == (trial_load(self, old self) > weight_limit(@animal, season)
+      and @rim - (old @sealed + trial_load(self, old self) * 9 / 8) < @animal)
+  claim if tag_weight == 0 { succeeds }
+
+  // Otherwise a wall is added just when the load is over the limit, and the chamber behind it is
+  // dated that day.
+  claim if succeeds and trial_load(self, old self) > weight_limit(@animal, season) {
     @chambers.size == old @chambers.size + 1 and @chambers[old @chambers.size].closed == date
   } else {
     @chambers == old @chambers
@@ -184,39 +207,50 @@ pub fn Shell.grow(edit self, date: Date, season: Season) {
   // of what it lifts.
   claim if @chambers.get(old @chambers.size) is some(chamber) {
     chamber.season == season
-      and @sealed == @tube_weight + @wall_weight + @animal / 20
+      and @sealed == @tube_weight + @wall_weight + @animal / 20 + tag_weight
       and chamber.wall_weight == (chamber.end - chamber.start) / 9
   }
 
   claim if @chambers.size > old @chambers.size {
-    @sealed - old @sealed == (@tube_weight + @animal / 20 + old @wall_weight - old @sealed) * 9 / 8
+    @sealed - old @sealed == trial_load(self, old self) * 9 / 8
   }
 
   // The weighing that's kept for the chart is the one that decided on the wall.
   claim @weighings.size == old @weighings.size + 1
     and @weighings[..old @weighings.size] == old @weighings
   claim @weighings.last() is some(weighing)
-    and weighing.load == @tube_weight + @animal / 20 + old @wall_weight - old @sealed
+    and weighing.load == trial_load(self, old self)
     and weighing.limit == weight_limit(@animal, season)
     and weighing.animal == @animal
 
   // The animal neither sinks nor bobs up to the surface.
-  claim 0 <= @tube_weight + @wall_weight + @animal / 20 - @sealed <= weight_limit(@animal, season)
+  claim if succeeds {
+    0
+      <= @tube_weight + @wall_weight + @animal / 20 + tag_weight - @sealed
+      <= weight_limit(@animal, season)
+  }
 
-  @add_ring(date, season)
+  @add_ring(date, season, tag_weight)
+  if @load() > @limit() and not @has_room_for_chamber() { fail NoRoom { date } }
   @wall_if_too_heavy()
 }
 
 // The shell partway through the week that `grow` would live: it has the week's ring, but no wall.
-pub fn Shell.before_wall(self, date: Date, season: Season, moved: Thirds) -> Shell {
-  require date > @today, not @is_adult()
+pub fn Shell.before_wall(
+  self,
+  date: Date,
+  season: Season,
+  moved: Thirds,
+  tag_weight: Size = 0,
+) -> Shell {
+  require date > @today, not @is_adult(), @tag_weight == 0 or tag_weight == @tag_weight
 
   // What's laid down stays, and gains a ring.
   claim result.rings.size == @rings.size + 1 and result.rings[..@rings.size] == @rings
   claim result.chambers == @chambers and result.sealed == @sealed
 
   // It has grown just as it would in `grow`, and gone its share of the way to that wall's place.
-  claim result.today == date and result.season == season
+  claim result.today == date and result.season == season and result.tag_weight == tag_weight
   claim result.animal == @animal * (if season == :rich { 103 } else { 101 }) / 100
   claim 0 <= 2 * (result.rim - @rim) - 3 * (result.animal - @animal) <= 1
   claim result.wall_weight == @wall_weight
@@ -224,14 +258,15 @@ pub fn Shell.before_wall(self, date: Date, season: Season, moved: Thirds) -> She
   claim result.gap == result.load() * 9 / 8 * moved / 3
 
   var shell = copy self
-  shell.add_ring(date, season)
+  shell.add_ring(date, season, tag_weight)
+  if not shell.has_room_for_chamber() { panic("`grow` has built this week's wall") }
   shell.gap = shell.next_chamber_volume() * moved / 3
   shell
 }
 
 // The rim gains half as much again as the animal does, which leaves room for the next chamber.
-fn Shell.add_ring(edit self, date: Date, season: Season) {
-  require date > @today
+fn Shell.add_ring(edit self, date: Date, season: Season, tag_weight: Size) {
+  require date > @today, @tag_weight == 0 or tag_weight == @tag_weight
 
   growth = @animal * weekly_growth(season) / 100
   room = (3 * growth).ceil_div(2)
@@ -243,14 +278,18 @@ fn Shell.add_ring(edit self, date: Date, season: Season) {
   @animal += growth
   @rim += room
   @tube_weight += weight
+  @tag_weight = tag_weight
   @weighings.push(Weighing { load: @load(), limit: @limit(), animal: @animal })
 }
 
 // The animal moves forward just far enough that the new chamber lifts the load and its own wall.
 fn Shell.next_chamber_volume(self) -> Int { @load() + @load() / 8 }
 
+fn Shell.has_room_for_chamber(self) -> Bool { @sealed + @next_chamber_volume() + @animal <= @rim }
+
 fn Shell.wall_if_too_heavy(edit self) {
   proved require every chamber in @chambers { chamber.closed < @today }
+  proved require @load() <= @limit() or @has_room_for_chamber()
 
   load = @load()
   if load <= @limit() { return }

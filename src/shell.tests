@@ -50,3 +50,22 @@ test "the weighings tell which weeks have walls" (seasons: Seasons, heaviness: H
     expect walls == if weighing.load > weighing.limit { 1 } else { 0 }
   }
 }
+
+test "a tag counts in the load, and can bring on a wall that lifts it too" {
+  var shell = Shell.hatch(day(0), :rich, 230)
+  for week in 1..=10 { shell.grow(day(7 * week), :lean) }
+  var tagged = copy shell
+  shell.grow(day(77), :lean)
+  tagged.grow(day(77), :lean, 600)
+  expect tagged.weighings[10].load == shell.weighings[10].load + 600
+  expect shell.chambers.size == 1 and tagged.chambers.size == 2 and tagged.load() == 0
+}
+
+test "a wall may leave the animal just its own volume, and no less" {
+  var shell = Shell.hatch(day(0), :rich, 230)
+  for week in 1..=11 { shell.grow(day(7 * week), :rich) }
+  var overloaded = copy shell
+  shell.grow(day(84), :rich, 996)
+  expect shell.chambers.size == 2 and shell.rim - shell.sealed == shell.animal
+  expect overloaded.grow(day(84), :rich, 997) fails NoRoom { .. }
+}
