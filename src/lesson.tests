@@ -1,4 +1,3 @@
-import ./calendar { Season }
 import ./coil { Coil, Tightness }
 import ./samples
 
@@ -65,15 +64,12 @@ fn sealed_line(date: Date, number: Int) -> Text {
   "{date} 0 Chamber {number} is sealed. The animal is weightless."
 }
 
-type SeasonWeeks = Int where 1 <= it <= 30
-
 test "the script is the plain one, for any calendar and chambers" (
   tightness: Tightness,
-  seasons: [(Season, SeasonWeeks); 3],
+  seasons: samples.Seasons,
   ends: (u8, u8),
 ) {
-  calendar = seasons.map(((season, weeks)) => "{season.name}:{weeks}w").join(",")
-  life = samples.life_of(Coil { widening: 3.0, tightness }, calendar)
+  life = samples.life_of(Coil { widening: 3.0, tightness }, samples.calendar_of(seasons))
   adult = life.adult()
   (a, b) = (Int(ends.0) % (adult.chambers.size - 1), Int(ends.1) % (adult.chambers.size - 1))
   chambers = Chambers { first: 2 + min(a, b), last: 2 + max(a, b) }

@@ -1,13 +1,14 @@
 // The shells that the tests look at, which include the usual one and each corner of the options'
 // ranges, and where their parts should be drawn.
 import time { Date }
-import ./calendar { Calendar }
+import ./calendar { Calendar, Season }
 import ./coil { Coil, Tightness, Widening }
 import ./frame
 import ./life { Life }
 import ./picture { Curve, Picture }
 import ./shell { Shell, Thirds }
 import ./svg { Point }
+import ./tag { Tag }
 
 pub table Sample  | widening: Widening | tightness: Tightness | calendar: Str {
   usual           | 3.0                | 70                   | "rich:8m,lean:4m"
@@ -27,6 +28,32 @@ pub fn life_of(coil: Coil, seasons: Str) -> Life {
   Life { calendar, hatched: Date { year: 2020, month: 3, day: 1 }, heaviness: coil.heaviness() }
 }
 
+type SeasonWeeks = Int where 1 <= it <= 30
+pub type Seasons = [(Season, SeasonWeeks); 3]
+
+pub fn calendar_of(seasons: Seasons) -> Text {
+  seasons.map(((season, weeks)) => "{season.name}:{weeks}w").join(",")
+}
+
+type Percent = Int where 0 <= it <= 100
+
+// A tag that the animal can carry. `age` is a share of the days since it reached 1 ml, and
+// `weight` is a share of all that it has room to float on that day.
+pub data DrawnTag { age: Percent, weight: Percent }
+
+pub fn DrawnTag.on(self, life: Life) -> Tag {
+  adult = life.adult() catch _ { panic("it grows up in time") }
+  first = 7 * adult.weighings.count(weighing => weighing.animal < 1_000_000)
+  day = first + (7 * adult.rings.size - 1 - first) * @age / 100
+
+  // The chambers can take half of the animal's volume, and lift 8/9 of that beyond their walls. The
+  // flesh takes 50 thousandths of it, and the tube 1.5 times its heaviness. One is left for
+  // rounding.
+  spare = adult.weighings[day / 7].animal * (443 - 50 - 3 * life.heaviness / 2) / 1000
+  date = life.hatched.plus_days(day) else panic("that's within a lifetime")
+  Tag { date, weight: 1000 + (spare - 1000) * @weight / 100 / 1000 * 1000 }
+}
+
 // A week that the animal doesn't live to gives the adult.
 pub fn shell_at(life: Life, week: Int) -> Shell {
   var shell = life.hatchling()
@@ -42,7 +69,8 @@ pub fn Stage.at(coil: Coil, life: Life, week: Int, moved: Thirds? = none) -> Sta
   adult = life.adult() catch _ { panic("it grows up in time") }
   var shell = shell_at(life, week)
   if moved is some(thirds) {
-    shell = shell_at(life, week - 1).before_wall(shell.today, shell.season, thirds)
+    shell =
+      shell_at(life, week - 1).before_wall(shell.today, shell.season, thirds, shell.tag_weight)
   }
 
   picture = picture.read(frame.draw(shell, adult, coil).xml())
