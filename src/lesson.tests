@@ -1,5 +1,6 @@
 import ./coil { Coil, Tightness }
 import ./samples
+import ./tag { Tag }
 
 test "one chamber or a range is read, from 2 to the animal's last" {
   (text, first, last) = each(("33", 33, 33), ("33-33", 33, 33), ("32-34", 32, 34), ("2-37", 2, 37))
@@ -31,7 +32,7 @@ test "anything else isn't" {
 }
 
 // The ticket's rules, worked out plainly from what the adult has kept of its life.
-fn plain_script(adult: Shell, chambers: Chambers) -> List<Text> {
+fn plain_script(adult: Shell, chambers: Chambers, tag: Tag?) -> List<Text> {
   opening = adult.chambers[chambers.first - 2]
   var lines: List<Text> = [sealed_line(opening.closed, opening.number)]
   for week, ring in adult.rings {
@@ -42,8 +43,13 @@ fn plain_script(adult: Shell, chambers: Chambers) -> List<Text> {
     start = "{ring.date} {percent}"
     if adult.chambers.first_where(chamber => chamber.closed == ring.date) is some(chamber) {
       is_first_lean = ring.season == :lean and adult.rings[week - 1].season == :rich
+      is_tags_fault = tag is some(new)
+        and week == adult.rings.count(earlier => earlier.date < new.date)
+        and weighing.load - new.weight <= weighing.limit
       lines.push(
-        if is_first_lean and 100 * weighing.load <= 11 * weighing.animal {
+        if is_tags_fault {
+          "{start} Too heavy: the tag weighs the animal down."
+        } else if is_first_lean and 100 * weighing.load <= 11 * weighing.animal {
           "{start} Too heavy: a lean season has weakened the animal."
         } else {
           "{start} Too heavy: the animal has outgrown its lift."
@@ -74,11 +80,38 @@ test "the script is the plain one, for any calendar and chambers" (
   (a, b) = (Int(ends.0) % (adult.chambers.size - 1), Int(ends.1) % (adult.chambers.size - 1))
   chambers = Chambers { first: 2 + min(a, b), last: 2 + max(a, b) }
   expect script(life, chambers).map(line => "{line.date} {line.load} {line.caption}")
-    == plain_script(adult, chambers)
+    == plain_script(adult, chambers, none)
+}
+
+fn expect_plain_script_from_tag(plain: Life, tag: Tag) {
+  life = Life { ..plain, tag }
+  adult = life.adult()
+  first = adult.chambers.count(chamber => chamber.closed < tag.date)
+  chambers = Chambers { first, last: adult.chambers.size }
+  expect script(life, chambers).map(line => "{line.date} {line.load} {line.caption}")
+    == plain_script(adult, chambers, tag)
+}
+
+test "the script is the plain one, for any tag that can be carried" (
+  tightness: Tightness,
+  seasons: samples.Seasons,
+  drawn: samples.DrawnTag,
+) {
+  life = samples.life_of(Coil { widening: 3.0, tightness }, samples.calendar_of(seasons))
+  expect_plain_script_from_tag(life, drawn.on(life))
+}
+
+// These weeks have every cause of a wall, and each turn of the seasons.
+test "the script is the plain one, whichever week of a year the tag goes on" {
+  life = samples.life_of(Coil { widening: 3.0, tightness: 100 }, "rich:8m,lean:4m")
+  date = life.hatched.plus_days(7 * each(400..453)) else panic("that's within a lifetime")
+  expect_plain_script_from_tag(life, Tag { date, weight: each(1_000_000, 8_000_000) })
 }
 
 test "a growing or sealed scene has the very shell that the usual film has for its week" {
-  life = samples.life_of(Coil { widening: 3.0, tightness: 70 }, "rich:8m,lean:4m")
+  plain = samples.life_of(Coil { widening: 3.0, tightness: 70 }, "rich:8m,lean:4m")
+  tag = Tag { date: Date { year: 2028, month: 6, day: 1 }, weight: 6_500_000 }
+  life = each(plain, Life { ..plain, tag })
   var usual = life.hatchling()
   each_scene(life, Chambers { first: 2, last: 37 }, scene => {
     if scene.step is :growing | :sealed {
