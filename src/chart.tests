@@ -10,8 +10,9 @@ test "the chart marks each wall since hatching, and no load goes off the top" {
   hatched = Date { year: 2020, month: 3, day: 1 }
   adult = Life { calendar, hatched, heaviness: each(230, 260) }.adult()
   expect draw(adult, adult).text().count("class='closing'") == adult.chambers.size - 1
+  expect top_percent(adult.weighings) == 13
   for weighing in adult.weighings {
-    expect bottom - height <= level(weighing.load, weighing) <= bottom
+    expect bottom - height <= level(weighing.load, weighing, 13) <= bottom
   }
 }
 
@@ -35,7 +36,11 @@ fn percent_at(stage: Stage, y: F64) -> F64 {
 }
 
 test "the lines give each week's load and limit, on a stripe of its season" {
-  for stage in each(Sample.all).stages() {
+  sample = each(Sample.all)
+
+  // Heights are rounded to a tenth of a pixel, which stands for more on the tagged animal's scale.
+  coarseness = if sample == :tagged { 20.0 / 13.0 } else { 1.0 }
+  for stage in sample.stages() {
     (loads, limits) = (week_ends(drawn(stage, "load")[0]), week_ends(drawn(stage, "limit")[0]))
     stripes = drawn(stage, "season")
     expect loads.size == stage.shell.rings.size and limits.size == loads.size
@@ -47,12 +52,27 @@ test "the lines give each week's load and limit, on a stripe of its season" {
       }
 
       load = 100.0 * F64(weighing.load) / F64(weighing.animal)
-      expect percent_at(stage, loads[week].y).is_near(load, 0.006)
-      expect percent_at(stage, limits[week].y).is_near(limit, 0.011)
+      expect percent_at(stage, loads[week].y).is_near(load, 0.006 * coarseness)
+      expect percent_at(stage, limits[week].y).is_near(limit, 0.011 * coarseness)
         and limits[week].x == loads[week].x
       during = Point { x: loads[week].x - 0.5, y: 900.0 }
       expect stripes.filter(stripe => stripe.covers(during)).map(stripe => stripe.fill()).join(" ")
         == color
+    }
+  }
+}
+
+test "a tag that takes the load above the chart's top gives the whole life a larger scale" {
+  (sample, scale) = each((Sample.usual, "0% 5% 10%"), (Sample.tagged, "0% 5% 10% 15% 20%"))
+  stages = sample.stages()
+  for stage in stages {
+    labels = drawn(stage, "small").filter(label => label.text.ends_with("%"))
+    expect labels.map(label => label.text).join(" ") == scale
+    expect labels == drawn(stages[0], "small").first_items(labels.size)
+    for at, label in labels { expect percent_at(stage, label.low.y - 4.0) == 5.0 * F64(at) }
+    stripe = drawn(stage, "season")[0]
+    for peak in week_ends(drawn(stage, "load")[0]) {
+      expect stripe.low.y <= peak.y <= stripe.high.y
     }
   }
 }

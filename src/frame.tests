@@ -281,6 +281,7 @@ test "the readout gives the animal, its living space, its weight and its lift" {
       + shell.rings.sum(ring => ring.weight)
       + shell.chambers.sum(chamber => chamber.wall_weight)
       + shell.animal / 20
+      + shell.tag_weight
     expected = [
       ("animal", Int(shell.animal), "ml"),
       ("living space", tube - lift, "ml"),

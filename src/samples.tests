@@ -1,5 +1,5 @@
-// The shells that the tests look at, which include the usual one and each corner of the options'
-// ranges, and where their parts should be drawn.
+// The shells that the tests look at, which include the usual one, each corner of the options'
+// ranges and one with a tag, and where their parts should be drawn.
 import time { Date }
 import ./calendar { Calendar, Season }
 import ./coil { Coil, Tightness, Widening }
@@ -18,6 +18,17 @@ pub table Sample  | widening: Widening | tightness: Tightness | calendar: Str {
   narrow_chambers | 4.0                | 49                   | "rich:1w"
   wide_open       | 10.0               | 0                    | "rich:1w,lean:1w"
   wide_tight      | 10.0               | 100                  | "lean:5m,rich:7m"
+  tagged          | 3.0                | 100                  | "rich:1w"
+}
+
+// The tagged animal gets all that it can carry on the day of its 30th wall, so that it moves almost
+// to the rim.
+fn Sample.life(self, coil: Coil) -> Life {
+  life = life_of(coil, @calendar)
+  if self != :tagged { return life }
+  adult = life.adult() catch _ { panic("it grows up in time") }
+  date = adult.chambers[29].closed
+  Life { ..life, tag: Tag { date, weight: heaviest_tag(adult, date) } }
 }
 
 // A shell at some age, and the frame that's drawn of it.
@@ -45,13 +56,15 @@ pub fn DrawnTag.on(self, life: Life) -> Tag {
   adult = life.adult() catch _ { panic("it grows up in time") }
   first = 7 * adult.weighings.count(weighing => weighing.animal < 1_000_000)
   day = first + (7 * adult.rings.size - 1 - first) * @age / 100
-
-  // The chambers can take half of the animal's volume, and lift 8/9 of that beyond their walls. The
-  // flesh takes 50 thousandths of it, and the tube 1.5 times its heaviness. One is left for
-  // rounding.
-  spare = adult.weighings[day / 7].animal * (443 - 50 - 3 * life.heaviness / 2) / 1000
   date = life.hatched.plus_days(day) else panic("that's within a lifetime")
-  Tag { date, weight: 1000 + (spare - 1000) * @weight / 100 / 1000 * 1000 }
+  Tag { date, weight: 1000 + (heaviest_tag(adult, date) - 1000) * @weight / 100 }
+}
+
+// The chambers can take half of the animal's volume, and lift 444 thousandths of it beyond their
+// walls. The flesh takes 50 of those, the tube 1.5 times its heaviness, and 1 is left for rounding.
+fn heaviest_tag(adult: Shell, date: Date) -> Int {
+  animal = adult.weighings[adult.rings.count(ring => ring.date < date)].animal
+  animal * (444 - 50 - 3 * adult.heaviness / 2 - 1) / 1000
 }
 
 // A week that the animal doesn't live to gives the adult.
@@ -84,7 +97,7 @@ fn week_of_wall(adult: Shell, number: Int) -> Int {
 // The five frames of the week in which a chamber closes, from too heavy to sealed.
 pub fn Sample.wall_week(self, number: Int) -> List<Stage> {
   coil = Coil { widening: @widening, tightness: @tightness }
-  life = life_of(coil, @calendar)
+  life = @life(coil)
   week = week_of_wall(life.adult() catch _ { panic("it grows up in time") }, number)
   List.filled_by(5, at => Stage.at(coil, life, week, Thirds.of(at)))
 }
@@ -93,7 +106,7 @@ pub fn Sample.wall_week(self, number: Int) -> List<Stage> {
 // the first of the next season, the animal that's too heavy before its last wall, and the adult.
 pub fn Sample.stages(self) -> List<Stage> {
   coil = Coil { widening: @widening, tightness: @tightness }
-  life = life_of(coil, @calendar)
+  life = @life(coil)
   adult = life.adult() catch _ { panic("it grows up in time") }
   wall = week_of_wall(adult, 2)
   turn = adult.rings[200..].find_where(ring => ring.season != adult.rings[199].season) else 0
