@@ -9,6 +9,7 @@ import ./lesson { Line, Scene }
 import ./outside
 import ./shell { Shell }
 import ./svg { Point }
+import ./tag
 
 const style: Html = embed "style.html"
 const outside_middle = Point { x: 330.0, y: 440.0 }
@@ -27,7 +28,7 @@ pub fn draw(shell: Shell, adult: Shell, coil: Coil, words: Html = "") -> Html {
     {style}
     <linearGradient id="sea" x2="0" y2="1"><stop stop-color="#10394f"/><stop offset="1" stop-color="#061521"/></linearGradient>
     <rect width="1600" height="1000" fill="url(#sea)"/>
-    {heading(shell, coil)}{words}
+    {heading(shell, coil)}{words}{tag_words(shell)}
     <text class="heading" x="40" y="138">OUTSIDE</text>
     {camera.show(outside.draw(shell, coil), outside_middle)}
     <text class="heading" x="660" y="138">CUTAWAY</text>
@@ -50,6 +51,12 @@ pub fn draw_scene(scene: Scene, adult: Shell, coil: Coil) -> Html {
 fn lesson_words(line: Line) -> Html {
   color = if line.load > 100 { "#ff7d6e" } else { "#ffd27a" }
   "<g class='lesson' font-size='25' text-anchor='middle'><text x='710' y='58' fill='#fff'>{line.caption}</text><text x='710' y='94' fill='{color}'>load {line.load}% of the limit</text></g>"
+}
+
+// They're on the line of the outside's heading, which no shell reaches.
+fn tag_words(shell: Shell) -> Html {
+  if shell.tag_weight == 0 { return "" }
+  "<text class='tag' x='330' y='138' font-size='20' text-anchor='middle' fill='#fff'>carrying a {tag.grams(shell.tag_weight)} g tag</text>"
 }
 
 fn heading(shell: Shell, coil: Coil) -> Html {

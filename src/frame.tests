@@ -1,7 +1,10 @@
+import time { Date }
 import ./coil { Tightness }
 import ./lesson { Chambers }
+import ./life { Life }
 import ./picture { Panel, Picture, Shape, of_kind }
 import ./samples { Sample, Stage }
+import ./tag { Tag }
 
 // These follow the animal or the camera. Anything else in a panel counts as shell.
 const moving = ["tentacle", "body", "label"]
@@ -214,6 +217,18 @@ fn tight_room_for(words: Shape) -> (Point, Point) {
   (Point { ..low, x: x + (low.x - x) * share }, Point { ..high, x: x + (high.x - x) * share })
 }
 
+// The words are in the frame, and clear of all else.
+fn expect_clear(frame: Picture, words: Shape) {
+  room = tight_room_for(words)
+  expect 0.0 < room.0.x and room.1.x < 1600.0 and 0.0 < room.0.y and room.1.y < 1000.0
+  expect are_apart(room, extent(frame.outside)) and are_apart(room, extent(frame.cutaway))
+  for other in frame.over.flat_map(piece => piece.shapes) {
+    if other == words { continue }
+    taken = if other.text.is_empty() { (other.low, other.high) } else { tight_room_for(other) }
+    expect are_apart(room, taken)
+  }
+}
+
 fn expect_lesson_words(frame: Picture, line: Line) {
   [words] = of_kind(frame.over, "lesson") else panic("a lesson's words are given once")
   expect words.shapes.map(shape => shape.text) == [line.caption, "load {line.load}% of the limit"]
@@ -221,14 +236,7 @@ fn expect_lesson_words(frame: Picture, line: Line) {
   for shape in words.shapes {
     expect font_size(shape) >= 1.5 * font_size(date)
     expect shape.fill() is "#fff" | "#ffd27a" | "#ff7d6e"
-    room = tight_room_for(shape)
-    expect 0.0 < room.0.x and room.1.x < 1600.0 and 0.0 < room.0.y and room.1.y < 1000.0
-    expect are_apart(room, extent(frame.outside)) and are_apart(room, extent(frame.cutaway))
-    for other in frame.over.flat_map(piece => piece.shapes) {
-      if other == shape { continue }
-      taken = if other.text.is_empty() { (other.low, other.high) } else { tight_room_for(other) }
-      expect are_apart(room, taken)
-    }
+    expect_clear(frame, shape)
   }
 }
 
@@ -251,6 +259,54 @@ test "a lesson's caption and load are large, in the frame, and clear of all else
   })
 
   expect steps.size == 4
+}
+
+fn expect_tag_words(frame: Picture, grams: Str) {
+  [words] = of_kind(frame.over, "tag").flat_map(piece => piece.shapes)
+    else panic("a tag's words are given once")
+  expect words.text == "carrying a {grams} g tag" and words.fill() == "#fff"
+  expect font_size(words) >= font_size(of_kind(frame.over, "entry")[0].shapes[2])
+  expect_clear(frame, words)
+}
+
+test "a lesson's frames say that the tag is carried from its week on, clear of all else" {
+  // The first widening makes the longest heading, and this weight the longest words.
+  coil = Coil { widening: each(1.2000000000000002, 3.0, 10.0), tightness: 100 }
+  tag = Tag { date: Date { year: 2028, month: 8, day: 1 }, weight: 12_345_000 }
+  life = Life { ..samples.life_of(coil, "rich:8m,lean:4m"), tag }
+  adult = life.adult()
+  number = adult.chambers.count(chamber => chamber.closed < tag.date) + 1
+  var tagged = 0
+  lesson.each_scene(life, Chambers { first: number, last: number }, scene => {
+    drawing = draw_scene(scene, adult, coil).xml()
+    if scene.shell.today < tag.date {
+      expect not drawing.contains("carrying")
+    } else {
+      frame = picture.read(drawing)
+      expect_tag_words(frame, "12.345")
+      expect_lesson_words(frame, scene.line())
+      tagged += 1
+    }
+  })
+
+  expect tagged == 5
+}
+
+test "a tag's words are clear of any coil, and its newest chamber is dated" (
+  widening: Hundredths,
+  tightness: Tightness,
+  seasons: samples.Seasons,
+  drawn: samples.DrawnTag,
+) {
+  set_time_limit(120s)
+  coil = Coil { widening: F64(widening) / 100.0, tightness }
+  plain = samples.life_of(coil, samples.calendar_of(seasons))
+  carried = drawn.on(plain)
+  life = Life { ..plain, tag: carried }
+  week = life.adult().rings.count(ring => ring.date < carried.date) + 1
+  frame = Stage.at(coil, life, week).picture
+  expect_tag_words(frame, tag.grams(carried.weight))
+  expect_newest_dated(frame)
 }
 
 // The one line of text that contains these words.
