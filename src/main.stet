@@ -11,7 +11,8 @@ import ./coil { Coil, Tightness, Widening }
 import ./film { Film, FrameCount }
 import ./lesson { Chambers, Line }
 import ./life { Life }
-import ./shell { Shell }
+import ./shell { NoRoom, Shell }
+import ./tag { Tag }
 
 const name: Literal = "shell-rooms"
 
@@ -46,6 +47,8 @@ data Options {
   frames: FrameCount = 120,
   // save a lesson on how these chambers were built, like 33 or 32-34, and print its script
   chambers: Text?,
+  // strap on one tag, with its date and its weight in water, like 2028-06-01:6.5
+  tags: List<Text>,
 }
 
 Options is cli.Cli {
@@ -53,6 +56,7 @@ Options is cli.Cli {
   calendar as "--calendar SEASONS",
   chambers as "--chambers RANGE",
   hatched as "--hatched DATE",
+  tags as "--tag DATE:GRAMS",
   widening as "--widening TIMES"
 }
 
@@ -93,6 +97,32 @@ fn wrong_chambers(count: Int) -> cli.Error {
   cli.invalid(name, "--chambers must be from 2 to {count}, like 30 or 30-{min(count, 32)}")
 }
 
+// Gives the animal its tag, and returns the adult that it then becomes. `grown` is the last day of
+// its life without one, which a tag doesn't change.
+fn put_tag_on(edit life: Life, tags: [Text], grown: Date) -> Shell {
+  [text] = tags else fail cli.invalid(name, "--tag can only be given once")
+  life.tag = Tag.parse(text, life.hatched, grown) else fail wrong_tag(life.hatched, grown)
+  life.adult() catch e {
+    NoRoom(full) = e else panic("it grew up in time without the tag")
+    fail too_heavy_tag(full.date)
+  }
+}
+
+fn wrong_tag(hatched: Date, grown: Date) -> cli.Error {
+  first = hatched.plus_days(1) else panic("the animal lived through that day")
+  cli.invalid(
+    name,
+    "--tag must be DATE:GRAMS, with a date from {first} to {grown}, and from 0.001 to 100 grams with up to three decimals",
+  )
+}
+
+fn too_heavy_tag(date: Date) -> cli.Error {
+  cli.invalid(
+    name,
+    "--tag is too heavy: on {date}, a chamber that could float it would leave no room for the animal, so try a lighter tag or a later date",
+  )
+}
+
 fn name_taken(folder: Str, file: Str) -> LogLine {
   path = system.unquoted_line("{folder.trim_suffix("/")}/{file}")
   "{name}: {path} wasn't made by this tool, so move it or choose another folder"
@@ -112,9 +142,13 @@ fn main() -> u8 {
   calendar = Calendar.parse(options.calendar)
     else return cli.report(cli.invalid(name, "--calendar must be like rich:8m,lean:6w"))
   coil = Coil { widening: options.widening, tightness: options.tightness }
-  life = Life { calendar, hatched: options.hatched, heaviness: coil.heaviness() }
-  adult = life.adult() catch _ {
+  var life = Life { calendar, hatched: options.hatched, heaviness: coil.heaviness() }
+  var adult = life.adult() catch _ {
     return cli.report(cli.invalid(name, "--hatched is too late to grow up by the year 9999"))
+  }
+
+  if not options.tags.is_empty() {
+    adult = put_tag_on(edit life, options.tags, adult.today) catch e { return cli.report(e) }
   }
 
   wanted: Film = if options.chambers is some(text) {

@@ -6,6 +6,7 @@ import server/scenarios {
   CommandResult, becomes_true, check_concurrent, main_host, read_file, run_command, start_command,
   write_file,
 }
+import ./coil { Tightness }
 import ./frame as drawing
 import ./playback
 import ./samples
@@ -368,8 +369,8 @@ test "a folder that can't be made is reported" with scenarios {
 
 // README.md's model, worked out plainly, for seasons that each last `weeks` and begin with a rich
 // one. Volumes are in nanoliters, weights are in micrograms, and `heaviness` is in thousandths.
-fn plain_list(hatched: Date, weeks: Int, heaviness: Int) -> List<Text> {
-  var animal = 14_000, shell_weight = 21 * heaviness, lift = 0, rows = List<Text>()
+fn plain_list(hatched: Date, weeks: Int, heaviness: Int, tag: Tag? = none) -> List<Text> {
+  var animal = 14_000, room = 21_000, shell_weight = 21 * heaviness, lift = 0, rows = List<Text>()
   for week in 0..2000 {
     day = max(7 * week - 1, 0)
     (season, growth, limit) = if day / (7 * weeks) % 2 == 0 {
@@ -381,15 +382,18 @@ fn plain_list(hatched: Date, weeks: Int, heaviness: Int) -> List<Text> {
     if week > 0 {
       gain = animal * growth / 100
       animal += gain
+      room += gain + gain.ceil_div(2)
       shell_weight += (gain + gain.ceil_div(2)) * heaviness / 1000
     }
 
-    load = shell_weight + animal / 20 - lift
+    date = hatched.plus_days(day) else panic("that's within a lifetime")
+    carried = if tag is some(worn) and worn.date <= date { worn.weight } else { 0 }
+    load = shell_weight + animal / 20 + carried - lift
     if 100 * load > limit * animal {
       volume = load * 9 / 8
       lift += volume
       shell_weight += volume - load
-      date = hatched.plus_days(day) else panic("that's within a lifetime")
+      if room - lift < animal { return ["no room on {date}"] }
       rows.push("{rows.size + 1} {date} {season} {(F64(volume) / 1e6).to_fixed(3)}")
     }
 
@@ -408,6 +412,34 @@ test "the list is the plain model's, which tightness changes and widening doesn'
     listed = run_command("out --frames 1 {shape} {calendar}").stdout
     expect listed.lines()[1..].map(line => line.words().list().join(" "))
       == plain_list(Date { year: 1999, month: 12, day: 31 }, weeks, heaviness)
+  })
+}
+
+// From a milligram to 100 g, with as many small weights as large ones.
+type Digits = Int where 1 <= it <= 100
+type Zeros = Int where 0 <= it <= 3
+type TagDay = Int where 1 <= it <= 3500
+
+test "a tag gives the plain model's list, or is refused if that has no room for a wall" (
+  tightness: Tightness,
+  day: TagDay,
+  digits: Digits,
+  zeros: Zeros,
+) with scenarios {
+  hatched = Date { year: 1999, month: 12, day: 31 }
+  date = hatched.plus_days(day) else panic("that's within a lifetime")
+  milligrams = digits * 10.pow(zeros)
+  heaviness = Coil { widening: 3.0, tightness }.heaviness()
+  expected = plain_list(hatched, 17, heaviness, Tag { date, weight: 1000 * milligrams })
+  with_tool(() => {
+    animal = "--tightness {tightness} --calendar rich:17w,lean:17w --hatched {hatched}"
+    grams = "{milligrams / 1000}.{(milligrams % 1000).zero_pad(3)}"
+    result = run_command("out --frames 1 {animal} --tag {date}:{grams}")
+    if expected[0].strip_prefix("no room on ") is some(when) {
+      expect result.exit_code == 2 and result.stderr.contains("--tag is too heavy: on {when},")
+    } else {
+      expect result.stdout.lines()[1..].map(line => line.words().list().join(" ")) == expected
+    }
   })
 }
 
@@ -539,8 +571,9 @@ test "a disk that has no locks can still be saved to" with scenarios {
 
 const range_message = "--chambers must be from 2 to 37, like 30 or 30-32"
 const clash_message = "--frames can't be used with --chambers"
+const tag_message = "--tag must be DATE:GRAMS, with a date from 2020-03-02 to 2029-02-10, and from"
 
-test "a wrong lesson is refused, and changes nothing" with scenarios {
+test "a wrong lesson or tag is refused, and changes nothing" with scenarios {
   (arguments, message) = each(
     ("--chambers 36-38", range_message),
     ("--chambers 34-32", range_message),
@@ -552,6 +585,16 @@ test "a wrong lesson is refused, and changes nothing" with scenarios {
     ("--chambers 33 --frames 120", clash_message),
     ("--frames 0 --chambers 33", clash_message),
     ("--frames=many --chambers=99", clash_message),
+    ("--tag 2029-02-11:1", tag_message),
+    ("--tag 2020-03-01:1", tag_message),
+    ("--tag 2028-06-01:0.0005", tag_message),
+    ("--tag=", tag_message),
+    ("--tag", "--tag needs a value"),
+    ("--tag 2028-06-01:1 --calendar rich:1w --hatched 2000-01-01", "2000-01-02 to 2007-01-12"),
+    ("--tag 2028-06-01:1 --tag=2028-06-01:1", "--tag can only be given once"),
+    ("--tag 2020-03-02:100", "--tag is too heavy: on 2020-03-07,"),
+    ("--tag 2029-02-10:16 --chambers 2", "--tag is too heavy: on 2029-02-10,"),
+    ("--tag 2029-02-10:15 --chambers 39", "--chambers must be from 2 to 38"),
   )
   with_tool(() => {
     expect run_command("out --frames 1").exit_code == 0
@@ -563,6 +606,18 @@ test "a wrong lesson is refused, and changes nothing" with scenarios {
 
     expect entries() == before
     expect not main_host().run_function(() => io.exists("fresh") catch e { panic("{e}") })
+  })
+}
+
+test "a film says that the tag is carried from its week on" with scenarios {
+  with_tool(() => {
+    expect run_command("out --frames 12 --tag 2028-04-08:6.500").exit_code == 0
+    for number in 1..=12 {
+      picture = frame(number)
+      today = (picture.cut_text("<title>A shell on ").1 else panic("it has a title"))[..10]
+      expect picture.count(">carrying a 6.5 g tag<") == if today >= "2028-04-08" { 1 } else { 0 }
+      expect picture.contains("carrying") == (number >= 11)
+    }
   })
 }
 
@@ -603,15 +658,22 @@ fn lift_words(picture: Str) -> (Text, List<Text>) {
 
 test "a lesson's frames are those of its script, and of the usual film if their week is over"
     with scenarios {
-  (options, coil, calendar) = each(
-    ("--chambers 33", Coil { widening: 3.0, tightness: 70 }, "rich:8m,lean:4m"),
+  (options, coil, calendar, tag) = each<(Str, Coil, Str, Tag?)>(
+    ("--chambers 33", Coil { widening: 3.0, tightness: 70 }, "rich:8m,lean:4m", none),
+    (
+      "--chambers 35-36 --tag 2028-06-03:6.5",
+      Coil { widening: 3.0, tightness: 70 },
+      "rich:8m,lean:4m",
+      some(Tag { date: Date { year: 2028, month: 6, day: 3 }, weight: 6_500_000 }),
+    ),
     (
       "--chambers 2-4 --widening 2.2 --tightness 10 --calendar lean:3w,rich:5m",
       Coil { widening: 2.2, tightness: 10 },
       "lean:3w,rich:5m",
+      none,
     ),
   )
-  life = samples.life_of(coil, calendar)
+  life = Life { ..samples.life_of(coil, calendar), tag }
   adult = life.adult()
   with_tool(() => {
     script = run_command("out {options}").stdout.lines()[1..].map(line => "{line}")
@@ -626,7 +688,8 @@ test "a lesson's frames are those of its script, and of the usual film if their 
       week = adult.rings.count(ring => "{ring.date}" <= date)
       var shell = samples.shell_at(life, week)
       if caption.starts_with("Too heavy") or caption == "The animal moves forward." {
-        shell = samples.shell_at(life, week - 1).before_wall(shell.today, shell.season, moved)
+        shell = samples.shell_at(life, week - 1)
+          .before_wall(shell.today, shell.season, moved, shell.tag_weight)
         moved = (moved + 1) % 4
       }
 
@@ -637,7 +700,11 @@ test "a lesson's frames are those of its script, and of the usual film if their 
 
 test "a lesson's player holds a too-heavy or sealed frame for 4 seconds, and others for a half"
     with scenarios {
-  (chambers, held, period) = each(("33", [1, 10, 14], 17.5), ("2", [1, 12, 16], 18.5))
+  (chambers, held, period) = each(
+    ("33", [1, 10, 14], 17.5),
+    ("2", [1, 12, 16], 18.5),
+    ("35 --tag 2028-06-03:6.5", [1, 10, 14], 17.5),
+  )
   with_tool(() => {
     count = run_command("out --chambers {chambers}").stdout.lines().size - 1
     player = playback.read(read_file("out/timelapse.svg") else panic("the player is missing"))

@@ -8,6 +8,23 @@ type Grams = Decimal(6)
 
 pub data Tag { date: Date, weight: Micrograms }
 
+// Reads "2028-06-01:6.5", for an animal that hatches and is grown on these days.
+pub fn Tag.parse(text: Str, hatched: Date, grown: Date) -> Tag? {
+  claim if result is some(tag) { hatched < tag.date <= grown }
+
+  (day, weight) = text.cut(':')
+  date = try Date.parse(day)
+  if hatched < date <= grown { Tag { date, weight: try parse_weight(try weight) } } else { none }
+}
+
+// Grams are plain digits, with up to three decimals.
+fn parse_weight(text: Str) -> Micrograms? {
+  (whole, fraction) = text.cut('.')
+  decimals = fraction else "0"
+  if whole.is_empty() or not (1 <= decimals.size <= 3) { return none }
+  Micrograms.of(try "{whole}{decimals.pad_end(6, '0')}".parse_digits(10))
+}
+
 // Writes a tag's weight in grams, with no needless zeros.
 pub fn grams(weight: Micrograms) -> Text { Grams.units(weight).text().without_trailing_zeros() }
 
