@@ -47,8 +47,8 @@ data Options {
   frames: FrameCount = 120,
   // save a lesson on how these chambers were built, like 33 or 32-34, and print its script
   chambers: Text?,
-  // strap on one tag, with its date and its weight in water, like 2028-06-01:6.5
-  tags: List<Text>,
+  // strap on a tracking tag, with its date and its weight in water, like 2028-06-01:6.5
+  tag: Text?,
 }
 
 Options is cli.Cli {
@@ -56,7 +56,7 @@ Options is cli.Cli {
   calendar as "--calendar SEASONS",
   chambers as "--chambers RANGE",
   hatched as "--hatched DATE",
-  tags as "--tag DATE:GRAMS",
+  tag as "--tag DATE:GRAMS",
   widening as "--widening TIMES"
 }
 
@@ -82,14 +82,16 @@ fn script_text(script: [Line]) -> Text {
   text
 }
 
-// Options can't tell this of a value that's wrong, or that's the default.
-fn is_given(option: Str) -> Bool {
+// Options can't tell this of a value that's wrong, that's the default, or that a later one
+// replaces.
+fn times_given(option: Str) -> Int {
+  var count = 0
   for argument in Env.args() {
     if argument == "--" { break }
-    if argument.cut('=').0 == option { return true }
+    if argument.cut('=').0 == option { count += 1 }
   }
 
-  false
+  count
 }
 
 // A well-fed, tight coil has only 31 chambers, and the example shouldn't be one that's refused.
@@ -99,8 +101,8 @@ fn wrong_chambers(count: Int) -> cli.Error {
 
 // Gives the animal its tag, and returns the adult that it then becomes. `grown` is the last day of
 // its life without one, which a tag doesn't change.
-fn put_tag_on(edit life: Life, tags: [Text], grown: Date) -> Shell {
-  [text] = tags else fail cli.invalid(name, "--tag can only be given once")
+fn put_tag_on(edit life: Life, text: Str, grown: Date) -> Shell {
+  if times_given("--tag") > 1 { fail cli.invalid(name, "--tag can only be given once") }
   life.tag = Tag.parse(text, life.hatched, grown) else fail wrong_tag(life.hatched, grown)
   life.adult() catch e {
     NoRoom(full) = e else panic("it grew up in time without the tag")
@@ -134,7 +136,7 @@ fn main() -> u8 {
     filmed.heaviness == shape.heaviness() and grown.heaviness == shape.heaviness()
   }
 
-  if is_given("--frames") and is_given("--chambers") {
+  if times_given("--frames") > 0 and times_given("--chambers") > 0 {
     return cli.report(cli.invalid(name, "--frames can't be used with --chambers"))
   }
 
@@ -147,8 +149,8 @@ fn main() -> u8 {
     return cli.report(cli.invalid(name, "--hatched is too late to grow up by the year 9999"))
   }
 
-  if not options.tags.is_empty() {
-    adult = put_tag_on(edit life, options.tags, adult.today) catch e { return cli.report(e) }
+  if options.tag is some(text) {
+    adult = put_tag_on(edit life, text, adult.today) catch e { return cli.report(e) }
   }
 
   wanted: Film = if options.chambers is some(text) {
