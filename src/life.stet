@@ -41,3 +41,29 @@ pub fn Life.adult(self) -> Shell {
   while not shell.is_adult() { @live_week(edit shell) }
   shell
 }
+
+// Raises the same animal with its tag and without, side by side. This is only here to be proved.
+pub fn Life.grows_as_without_tag(self) -> Bool {
+  claim if succeeds { result }
+
+  tag = @tag else return true
+  untagged = Life { ..self, tag: none }
+  var carrying = @hatchling(), without = untagged.hatchling()
+  loop {
+    invariant carrying.rings == without.rings and carrying.today == without.today
+    invariant carrying.animal == without.animal and carrying.heaviness == without.heaviness
+    invariant if carrying.today < tag.date { carrying == without }
+
+    // Until the tag goes on, it's the very same shell.
+    if carrying.today < tag.date and carrying != without { return false }
+
+    // It always has the same rings, and is grown on the same day.
+    if carrying.rings != without.rings or carrying.today != without.today { return false }
+    if carrying.is_adult() or without.is_adult() {
+      return carrying.is_adult() == without.is_adult()
+    }
+
+    @live_week(edit carrying)
+    untagged.live_week(edit without)
+  }
+}
