@@ -87,60 +87,76 @@ The numbers are made up for teaching, to give something like a nautilus.
   along to make it weightless again.
 
 ## What's proved
-These hold in the model (src/shell.stet), for every run of seasons, every coil and any tag:
+The proofs are about the model's volumes, weights and dates, and the order in which files are
+handled. It's only tested that the options reach the model as you typed them, and that the frames,
+the list and the script show what the model worked out. Nothing proves that a run finishes, or that
+it can't crash.
+
+**The shell**, for any seasons, coil and tag:
 
 - Growing never changes or removes a ring, its pigment or a chamber that's already there.
-- A week is refused just when it needs a wall that would leave too little living space, which never
-  happens without a tag. That the command then exits with 2 and changes nothing is only tested.
-- Any other week adds one wall if it takes the load over the limit, and none otherwise. The load
-  counts the tag. The wall leaves the animal weightless, and the weighing that's kept for the chart
-  is the one that decided on it.
+- A week adds one wall if it takes the load over the limit, and none otherwise. The load counts the
+  tag, and the wall leaves the animal weightless.
+- The one exception is a wall that would leave too little living space, which takes a tag. The life
+  stops there. That the command then exits with 2 and changes nothing is only tested.
 - No week ends with the load over the limit, or with more lift than weight.
-- The living space is never smaller than the animal, and the animal never moves out of it.
+- The living space is never smaller than the animal. That the animal still fits while it moves
+  forward in a lesson is checked on every call.
 - Chambers are numbered from 1 with no gaps. Each has one closing date, the day of its wall, which
   is later than that of the one before.
 - Each pigment band that's still on the shell goes on in the next ring from just where it ended,
   and a new one can only come in over the outer edge.
-- The animal grows by 3% or 1%, a ring adds half as much room again and weighs in proportion to
-  it, and a wall weighs a ninth of what its chamber lifts, each rounded to a whole nanoliter or
-  microgram.
-
-Beyond the model:
-
-- The adult has one ring for each week since hatching, dated that week's last day, and it stops
-  growing in the week that it reaches 700 ml.
-- A tag is carried in just the weeks that end on or after its date. Until then, the shell and its
-  chambers are just those of the animal without one. It never changes a ring, or the day that the
-  animal is grown.
-- A tag's date is only accepted if it's after the first day that it's checked against, and no later
-  than the last. That those are the animal's own, and reading the weight, are only tested.
-- The top of the chart's scale is at or above each of a life's loads, and is 13% just when that holds
-  them all. Drawing to that scale is only tested.
-- The weeks that are chosen for frames are in order, with none twice, and end on the last. There
-  are as many as were asked for, up to one for the hatching and each week.
-- The shell that's handed to the film has the weight for each ml that its coil gives. What that
-  weight is for each tightness is only tested.
-- The stretch of the coil that the body is drawn in holds just the animal's volume, and lies
-  between the last wall and the rim.
-- A lesson has one scene for a week without a wall, and five for a week with one: too heavy, three
-  moving and sealed. The last has the shell as that week leaves it. The other four have the week's
-  date, rim, animal and tag, and only the old chambers. In them the animal's back is none, a third,
-  two thirds and all of the way to the new wall, to the nanoliter. Which weeks a lesson covers is
+- The animal grows by 3% in a rich week and 1% in a lean one. A ring adds half as much room again as
+  the animal gained, and a wall weighs a ninth of what its chamber lifts. Which weeks are rich is
   only tested.
+- A ring weighs what its coil gives for each ml that it adds. What that is for each tightness is
+  only tested.
+- The adult has one ring for each week since hatching, dated that week's last day. It stops growing
+  in the week that it reaches 700 ml.
+
+**Tags:**
+
+- A tag is carried in just the weeks that end on or after its date. Until then, the shell and its
+  chambers are just those of the animal without one.
+- A tag never changes a ring, or the day that the animal is grown.
+- A tag's date is refused unless it's after the hatching day, and no later than the last day.
+  Finding those two days, and accepting every date between them, are only tested.
+
+**Films:**
+
+- The usual film's weeks are in order, with none twice, and end on the adult's. There are as many as
+  were asked for, up to one for the hatching and each week.
+- The load and limit that are kept for the chart are those that decided on each week's wall.
+- The chart's top is at or above every load that it's worked out from, and is 13% whenever that
+  holds them all. That one scale is used for the whole life is only tested.
+- The part of the shell that's given to the body holds just the animal's volume, and lies between
+  the last wall and the rim.
+
+**Lessons**, a week at a time. Which weeks a lesson covers, and that each scene becomes one frame
+and one line of the script, are only tested.
+
+- A week without a wall has one scene. A week with one has five: too heavy, three moving, and
+  sealed. A week's last scene has the shell as that week leaves it.
+- The four scenes before a wall is sealed have that week's date, rim, animal and tag, but only the
+  old chambers. The animal has gone none, a third, two thirds and all of the way to the new wall.
 - A scene's load is its share of the limit, rounded up. It's over 100% just when the animal is too
   heavy or moving, and 0% when it's sealed.
 - A tag is blamed for a wall just when it went on that week, and the load without it was within the
-  limit. Otherwise a lean season is blamed just when it follows a rich week, and a rich week's limit
-  would have allowed the load. The captions' words are only tested.
-- A file is only removed after a check has said that it's the tool's, and only renamed if this run
-  saved it. Files are only saved by calls that won't replace anything. That the check knows the
-  tool's files from others is only tested.
-- Nothing is removed or saved until the check of the film's names has passed, and nothing is saved
-  until the step that removes the old film has finished. That those two find every name that's
-  taken, and every old frame, is only tested.
+  limit. Otherwise a lean season is blamed just when it began that week, and a rich week's limit
+  would have allowed the load. That each cause gets the right caption is only tested.
 
-The proofs are about volumes, weights and dates, and stop where those become shapes or text. They
-don't say that a run finishes, or that it can't panic.
+**Files:**
+
+- A file is only removed after a check has said that it's the tool's. That the check knows the
+  tool's files from others is only tested. Checking and removing are two steps, so if another
+  program saves over the file in the instant between them, what it saved is lost.
+- Saving never replaces a file, and a file is only renamed if this run saved it.
+- A run first checks the film's names, then removes the old film, and only then saves. That it finds
+  every name that's taken, and every old frame, is only tested. A run that fails after the check
+  can leave neither film.
+
+Some of the proofs rely on facts that are checked on every call: each week comes after the last and
+begins with the animal against its wall, an adult grows no more, and a tag keeps its weight.
 
 ## What's only tested
 The pictures are tested on eight shells, which include the corners of the options' ranges and one
@@ -185,9 +201,3 @@ These are only tested too:
 - The options, and saving and removing files.
 - That a kill, a power cut, a failing disk or a second run never leaves two films mixed, or causes
   a refusal.
-
-Checking a file and removing it are two steps. So if another program saves over one of the old
-film's files in the instant between them, what it saved is lost.
-
-That each week comes after the last and begins with the animal against its wall, that an adult grows
-no more, that a tag keeps its weight, and that a moving animal has room, is also checked at run time.
