@@ -1,8 +1,10 @@
 #!/usr/bin/env python3
 # Opens the players of the built program, $PROGRAM, in Chromium, while a frame is slow to load.
 import http.server
+import itertools
 import os
 import pathlib
+import random
 import shutil
 import subprocess
 import sys
@@ -59,6 +61,30 @@ def watch(options, late_frame, delay, seconds):
     return loaded / 1000, [(now / 1000, frame) for now, frame in sightings]
 
 
-loaded, sightings = watch("--frames 21", late_frame=21, delay=3, seconds=0)
-early = {frame for now, frame in sightings if now < loaded}
-assert early <= {0, 1}, f"frames {early} were shown before the film had loaded"
+# The film has to fit a showing that starts once it has loaded, and in which each frame in turn has
+# its time. Each sighting narrows down when that start was. That holds however slow the machine is.
+def check(options, frame_times, late_frame, delay):
+    case = f"{options}, with frame {late_frame} late by {delay:.2f} s"
+    loaded, sightings = watch(options, late_frame, delay, seconds=2)
+    ends = list(itertools.accumulate(frame_times))
+    earliest, latest = loaded, float("inf")
+    for now, frame in itertools.dropwhile(lambda sighting: sighting[1] == 0, sightings):
+        assert frame > 0, f"{case}: there's a blank at {now:.2f} s"
+        earliest = max(earliest, now - ends[frame - 1])
+        if frame > 1:
+            latest = min(latest, now - ends[frame - 2])
+        assert earliest < latest + 0.005, (
+            f"{case}: it loaded at {loaded:.2f} s, and frame {frame} is out of turn at {now:.2f} s"
+        )
+
+
+def time_lapse(count):
+    return f"--frames {count}", [16 / (count - 1)] * (count - 1) + [4]
+
+
+lesson = "--chambers 2", [4 if frame in (1, 12, 16) else 0.5 for frame in range(1, 17)]
+
+check(*time_lapse(21), late_frame=21, delay=3)
+for options, frame_times in [time_lapse(random.randint(5, 40)), lesson]:
+    for late_frame in [1, random.randint(2, len(frame_times))]:
+        check(options, frame_times, late_frame, delay=random.uniform(0.5, 2))
