@@ -17,9 +17,10 @@
 7. A folder never holds frames of two films, and has timelapse.svg only when its film is whole.
 8. A run never changes or removes anything that the tool didn't make, and a refused run changes
    nothing.
-9. timelapse.svg shows its frames whole and in order, and then repeats. In the usual film, all but
-   the last share 16 seconds equally, and the last rests for 4. In a lesson, a too-heavy or sealed
-   frame has 4 seconds, and any other has half a second.
+9. From the moment that it starts to play, timelapse.svg shows its frames whole and in order,
+   beginning with the first, and then repeats. In the usual film, all but the last share 16 seconds
+   equally, and the last rests for 4. In a lesson, a too-heavy or sealed frame has 4 seconds, and any
+   other has half a second.
 10. Every frame's cutaway shows which chamber is the newest, with the same number and date as the
     list.
 11. A lesson shows the same life as the usual film: apart from the lesson's words, a growing or
@@ -63,6 +64,7 @@
 - A run waits for any other that's saving in the same folder, and then replaces its film. On a disk
   that has no locks it can't, so rule 7 holds there only for one run at a time.
 - timelapse.svg shows every frame that's saved, however many there are, and needs them beside it.
+  It keeps its pace, so a browser that can't draw that fast drops some.
 - A too-heavy or moving frame is partway through its week, so rule 5 doesn't apply to it. The gap
   behind a moving animal has the dark color of the rest of the empty living space.
 - A lesson's caption and load are at the top of the frame, between the title and the date, and at

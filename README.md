@@ -36,8 +36,10 @@ replaced or removed: keep it in another folder.
 It exits with 2 for a wrong option, with 1 if it's refused or can't save the frames, and with 101 if
 it saved them but can't print the list or the script.
 
-A browser holds every frame in memory to play them. Chromium takes about 1 GB for the usual 120, and
-3.5 GB for 468.
+The player waits on frame 1, or a blank, until every frame has loaded. **A long film can take minutes
+to open.** Chromium takes about 10 seconds and 1 GB of memory for the usual 120 frames, 40 seconds
+and 3.5 GB for 468, and over 4 minutes and 12 GB for the longest film. The wait needs a script, so a
+browser that has them turned off starts playing without it.
 
 ## Lessons
 `--chambers 33` saves a lesson on how that chamber was built, in place of the usual film. It's the
@@ -196,6 +198,8 @@ These are only tested too:
 - That timelapse.svg shows its frames whole and in order, and then repeats: at a lesson's pace, or
   else all but the last in 16 seconds and the last for 4. A second reader (src/playback.tests) plays
   it, and not a browser.
+- That it starts from frame 1 once every frame has loaded, and gives that frame its full time. Its
+  first seconds are played in Chromium, with one frame held back (test/opening.py).
 - Reading the calendar, and finding each week's season.
 - The coil's geometry.
 - The options, and saving and removing files.

@@ -1,6 +1,7 @@
 // Plays timelapse.svg by the rules of SVG and CSS, so that tests can ask what a viewer sees at any
 // moment. It shares no code with the player, and fails at anything that it doesn't know, since that
-// might change what's shown.
+// might change what's shown. Its clock starts when the film does. It can't run the script that
+// waits for the frames until then, so test/opening.py tries that in a browser.
 import ./picture { Element, number }
 
 data Rectangle { x: F64, y: F64, width: F64, height: F64 }
@@ -19,9 +20,13 @@ pub fn read(player: Str) -> Playback {
   expect_element(root, "svg", "xmlns viewbox style")
   expect root.tag.get("xmlns") == "http://www.w3.org/2000/svg"
   expect root.tag.get("viewbox") == "0 0 1600 1000" and style_of(root).keys() == ["background"]
-  [title, sheet, inner] = root.children else panic("a player has a title, a style and a window")
+  [title, sheet, hold, script, inner] =
+    root.children else panic("a player has a title, two styles, a script and a window")
   expect_element(title, "title", "")
   expect_element(sheet, "style", "")
+  expect_element(hold, "style", "")
+  expect hold.text == ".loading g \{ animation-play-state: paused !important }"
+  expect_element(script, "script", "")
 
   // An inner svg hides what's outside it, which would otherwise show in a wide browser.
   expect_element(inner, "svg", "x y width height")

@@ -10,6 +10,11 @@ const keyframes: Html =
 const steady_keyframes: Html =
   "<style>@keyframes roll \{ 100% \{ transform: translateX(var(--end)) } }</style>"
 
+// Holds the strip on frame 1 until every frame has loaded, and the page has then been drawn once,
+// which can take seconds more. It's the script that holds it, so a browser without scripts still
+// plays the film.
+const wait: Html = embed "wait.html"
+
 // Every player begins like this, which tells it from someone else's picture.
 pub const opening = """
   <svg xmlns="http://www.w3.org/2000/svg" viewBox="0 0 1600 1000" style="background: #061521">
@@ -52,7 +57,7 @@ fn window(sheet: Html, strip: Html) -> Html {
     <svg xmlns="http://www.w3.org/2000/svg" viewBox="0 0 1600 1000" style="background: #061521">
     <title>A shell adds rooms</title>
     {sheet}
-    <svg width="1600" height="1000">
+    {wait}<svg width="1600" height="1000">
     {strip}</svg></svg>
 
     """
