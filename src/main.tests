@@ -309,6 +309,19 @@ test "a name that's taken in other letters, or by a file that can't be read, is 
   })
 }
 
+test "a file that can't be read doesn't cost the film, if its name isn't needed" with scenarios {
+  with_tool(() => {
+    expect run_command("out --frames 3").exit_code == 0
+    write_file("out/frame-0500.svg", jellyfish)
+    main_host()
+      .run_function(() => file_details.chmod("out/frame-0500.svg", 0) catch e { panic("{e}") })
+    before = entry("frame-0500.svg")
+    expect run_command("out --frames 3 --widening 8").exit_code == 0
+    expect run_command("fresh --frames 3 --widening 8").exit_code == 0
+    expect film_in("out") == film_in("fresh") and entry("frame-0500.svg") == before
+  })
+}
+
 test "a frame that's been renamed to other letters is still replaced" with scenarios {
   with_tool(() => {
     main_host().edit_disk(disk => { disk.ignores_case = true })
