@@ -9,6 +9,7 @@ import server/scenarios {
 import ./coil { Tightness }
 import ./frame as drawing
 import ./playback
+import ./player as playing
 import ./samples
 
 fn with_tool(scene: fn()) { scenarios.run(main, autostart: false, scene) }
@@ -186,7 +187,7 @@ test "a run is refused for the lowest frame that it needs, and not for one past 
   })
 }
 
-// Something that the tool didn't make.
+// Something that the tool didn't make, or can't tell that it made.
 type Stranger =
   | empty
   | notes
@@ -197,6 +198,9 @@ type Stranger =
   | link_to_frame
   | link_to_player
   | broken_link
+  | unreadable_picture
+  | unreadable_copy
+  | unreadable_folder
 
 fn Stranger.put(self, name: Str) {
   path: Path = "out/{name}"
@@ -210,6 +214,14 @@ fn Stranger.put(self, name: Str) {
     :link_to_frame => file_details.make_symlink("frame-0001.svg", path)
     :link_to_player => file_details.make_symlink("timelapse.svg", path)
     :broken_link => file_details.make_symlink("gone.svg", path)
+    :unreadable_picture => io.save(path, jellyfish)
+    :unreadable_copy =>
+      io.save(path, if name == "timelapse.svg" { playing.opening } else { drawing.opening })
+    :unreadable_folder => io.make_folders(path)
+  }
+
+  if self is :unreadable_picture | :unreadable_copy | :unreadable_folder {
+    file_details.chmod(path, 0)
   }
 }
 
@@ -279,6 +291,10 @@ fn expect_spared(old_count: ShortFilm?, strangers: [(FilmName, Stranger)], count
 
 test "anything else that has a film's name stops the run, and the old film stays" with scenarios {
   expect_spared(2, [(each(0..=3), each(Stranger.all))], 3)
+}
+
+test "anything else that has an old frame's name stays, and the film is replaced" with scenarios {
+  expect_spared(3, [(each(2, 3), each(Stranger.all))], 1)
 }
 
 test "a run is refused just when a name that it needs is taken, and spares the rest" (
