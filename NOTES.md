@@ -57,8 +57,10 @@
 - The same options always give the same files.
 - A run removes the old film before it saves the new one. So one that fails or is cut short can
   leave just some frames, and no timelapse.svg. What it leaves never causes a refusal.
-- A file that has a needed name is also refused if it can't be read, or if it's a frame that's named
-  timelapse.svg, or a player that's named as a frame.
+- A file that has a needed name is also refused if it's a frame that's named timelapse.svg, or a
+  player that's named as a frame.
+- A file counts as someone else's if reading it is denied. If the disk fails as it's read, the run
+  fails, since it may be an old frame (rule 7).
 - If someone takes a needed name while a run is saving, their file stays. The run then fails as it
   would on a full disk, with the old film already gone.
 - A run waits for any other that's saving in the same folder, and then replaces its film. On a disk

@@ -21,7 +21,8 @@ frames that it will save. If one is taken by something that the tool didn't make
 file, a folder or a link, the run is refused and changes nothing. It names timelapse.svg if that's
 taken, and otherwise the lowest such frame. A plain file counts as the tool's if it begins as its
 frames do or, for timelapse.svg, as its player does. So a frame that you've retouched can still be
-replaced or removed: keep it in another folder.
+replaced or removed: keep it in another folder. A file that can't be read counts as someone else's.
+It's left alone, and only stops a run that needs its name.
 
 | Option | Default | Meaning |
 |-|-|-|

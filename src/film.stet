@@ -43,11 +43,14 @@ fn opening_of(name: Str) -> Str {
   if name == player_name { player.opening } else { frame.opening }
 }
 
-// A link isn't the tool's, whatever it leads to.
+// A link isn't the tool's, whatever it leads to, and nor is a file that we may not read. If the
+// disk fails, there's no telling whose it is, and passing over an old frame would mix two films.
 fn is_own(path: Path, opening: Str) -> Bool {
-  file_details.metadata(path, follow: false)?.kind == :file
-    and io.open(path).read_exact(0, opening.size) is some(start)
-    and start == opening.bytes
+  (file_details.metadata(path, follow: false)?.kind == :file
+      and io.open(path).read_exact(0, opening.size) is some(start)
+      and start == opening.bytes) catch io.Error { reason: :denied, .. } {
+    false
+  }
 }
 
 // Fails at the first name that's taken. Each is looked up, and not sought in a listing, since a
@@ -56,8 +59,7 @@ fn check_names(folder: Path, names: [Text]) {
   for name in names {
     path: Path = "{folder}/{name}"
     if file_details.metadata(path, follow: false) is none { continue }
-    can_replace = is_own(path, opening_of(name)) catch io.Error { reason: :denied, .. } { false }
-    if not can_replace { fail NameTaken { name } }
+    if not is_own(path, opening_of(name)) { fail NameTaken { name } }
   }
 }
 
