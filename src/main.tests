@@ -590,6 +590,23 @@ test "two runs at once leave what one after the other would" with scenarios {
   })
 }
 
+fn move_folder(from: Path, to: Path) {
+  main_host().run_function(() => io.rename(from, to) catch e { panic("{e}") })
+}
+
+test "a run whose folder is moved aside doesn't mix its shell into the next one's" with scenarios {
+  with_tool(() => {
+    main_host().set_disk_fault(:slow(1s))
+    first = start_command("out --frames 9 --calendar rich:1w")
+    expect becomes_true(1m, () => read_file("out/frame-0001.svg") is not none)
+    move_folder("out", "kept")
+    second = start_command("out --frames 1 --calendar rich:1w --widening 8")
+    expect first.wait_for_exit(5m) is not none and second.wait_for_exit(5m) == 0
+    expect frame(1).contains("8 times wider")
+    expect entries().map(found => found.name) == ["frame-0001.svg", "timelapse.svg"]
+  })
+}
+
 test "a disk that has no locks can still be saved to" with scenarios {
   with_tool(() => {
     main_host().edit_disk(disk => { disk.has_flock = false })
