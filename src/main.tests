@@ -667,6 +667,22 @@ test "a film says that the tag is carried from its week on" with scenarios {
   })
 }
 
+test "a folder that ends in /. is the folder that it names, and is made if need be" with scenarios {
+  (typed, folder) =
+    each(("out/.", "out"), ("./.", "."), ("new/lesson/./.", "new/lesson"), ("out//.", "out"))
+  with_tool(() => {
+    plain = run_command("fresh --frames 2")
+    result = run_command("{typed} --frames 2")
+    expect result.stderr == "Saved 2 frames in {typed}\n"
+    expect result.exit_code == 0 and result.stdout == plain.stdout
+    expect film_in(folder) == film_in("fresh")
+
+    write_file("{folder}/frame-0003.svg", jellyfish)
+    expect run_command("{typed} --frames 2").exit_code == 0
+    expect run_command("{typed} --frames 3") == refusal("{typed}/frame-0003.svg")
+  })
+}
+
 test "a folder may be named like an option" with scenarios {
   with_tool(() => {
     expect run_command("--chambers 2 -- --frames").exit_code == 0

@@ -10,6 +10,12 @@ test "$(ls film/frame-*.svg | wc -l)" -eq 120
 "$PROGRAM" again > /dev/null
 diff -r film again
 
+# A folder that ends in /. is the folder that it names.
+"$PROGRAM" new/lesson/./. --chambers 29 > script
+test "$(tail -n 1 script)" = "   14  2026-11-07    0%  Chamber 29 is sealed. The animal is weightless."
+(cd new/lesson && "$PROGRAM" ./. --tag 2026-09-06:1 --frames 1) | grep -q '29  2026-11-07  lean  *6.824'
+test "$(cd new/lesson && echo *)" = "frame-0001.svg timelapse.svg"
+
 # This life has only 368 frames, so it doesn't need the next name.
 mkdir shared
 echo mine > shared/frame-0369.svg
