@@ -31,6 +31,21 @@ claim never uses files except [
   io.rename_new,
 ]
 
+// A path is only followed once, so a run keeps to its own folder, whatever takes that name.
+claim never uses files except [
+  io.Folder.open_or_create,
+  io.Folder.lock,
+  io.Folder.stat,
+  io.Folder.list_names,
+  io.Folder.open,
+  io.File.read_exact,
+  io.Folder.sync,
+  io.Folder.remove,
+  io.Folder.save_new,
+  io.Folder.rename_new,
+]
+claim before io.Folder.open_or_create(_) { not io.Folder.open_or_create called }
+
 // Grows a coiled shell, saves SVG frames of it, and lists its chambers.
 data Options {
   // where to save the frames, in place of any that this tool saved there

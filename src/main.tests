@@ -232,8 +232,8 @@ fn lookalike(name: Str) -> Text {
     + "{style}>\n<title>A shell of my own</title>\n</svg>\n"
 }
 
-fn entries() -> List<io.Entry> {
-  main_host().run_function(() => io.list("out") catch _ { panic("the folder can be listed") })
+fn entries(folder: Path = "out") -> List<io.Entry> {
+  main_host().run_function(() => io.list(folder) catch _ { panic("the folder can be listed") })
 }
 
 fn entry(name: Str) -> io.Entry? { entries().first_where(found => found.name == name) }
@@ -604,6 +604,34 @@ test "a run whose folder is moved aside doesn't mix its shell into the next one'
     expect first.wait_for_exit(5m) is not none and second.wait_for_exit(5m) == 0
     expect frame(1).contains("8 times wider")
     expect entries().map(found => found.name) == ["frame-0001.svg", "timelapse.svg"]
+  })
+}
+
+test "whenever its folder is swapped for another, a run keeps to just one of them" with scenarios {
+  options = "--frames 2 --calendar rich:1w"
+  with_tool(() => {
+    expect run_command("fresh {options}").exit_code == 0
+    expect run_command("out --frames 3 --calendar rich:1w --widening 2").exit_code == 0
+    expect run_command("other --frames 1 --calendar rich:1w --widening 8").exit_code == 0
+    (first, second) = (entries("out"), entries("other"))
+    operation = each(1..=120)
+    (result, swap) = sim.pause_at_file_operation(
+      operation,
+      1m,
+      () => run_command("out {options}"),
+      _ => {
+        move_folder("out", "kept")
+        move_folder("other", "out")
+      },
+    )
+
+    if operation == 120 { expect swap is none }  // So no operation was left out.
+    if swap is none { return }
+
+    // It may have been swapped before the run came to it.
+    used = if entries("kept") == first { "out" } else { "kept" }
+    if used == "kept" { expect entries("out") == second }
+    expect result.exit_code == 0 and film_in(used) == film_in("fresh")
   })
 }
 
