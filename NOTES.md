@@ -14,7 +14,8 @@
 4. Chambers are numbered 1, 2, 3 and so on, and each has exactly one closing date.
 5. The animal stays afloat: no week ends with it over its weight limit.
 6. A pigment band carries on from where the ring before left it.
-7. A folder never holds frames of two films, and has timelapse.svg only when its film is whole.
+7. A folder never holds frames of two films, and has timelapse.svg only when its film is whole. A
+   run never saves or removes anything in a folder that has taken its folder's name.
 8. A run never changes or removes anything that the tool didn't make, and a refused run changes
    nothing.
 9. From the moment that it starts to play, timelapse.svg shows its frames whole and in order,
@@ -65,6 +66,8 @@
   would on a full disk, with the old film already gone.
 - A run waits for any other that's saving in the same folder, and then replaces its film. On a disk
   that has no locks it can't, so rule 7 holds there only for one run at a time.
+- A run whose folder has been moved still calls it by the name that was typed, as in `Saved 400
+  frames in out`. One that was waiting its turn there replaces the film in the moved folder.
 - timelapse.svg shows every frame that's saved, however many there are, and needs them beside it.
   It keeps its pace, so a browser that can't draw that fast drops some.
 - A too-heavy or moving frame is partway through its week, so rule 5 doesn't apply to it. The gap

@@ -24,6 +24,10 @@ frames do or, for timelapse.svg, as its player does. So a frame that you've reto
 replaced or removed: keep it in another folder. A file that can't be read counts as someone else's.
 It's left alone, and only stops a run that needs its name.
 
+A run opens its folder once, and keeps to it. If the folder is moved, the run finishes in the moved
+folder, and leaves alone any other that takes the name. It only opens the folder after it has worked
+out the animal's life, so one that takes the name in that first instant is the one that it uses.
+
 | Option | Default | Meaning |
 |-|-|-|
 | `--widening` | 3 | How many times wider the shell gets in each turn, from 1.2 to 10. |
@@ -150,6 +154,7 @@ and one line of the script, are only tested.
 
 **Files:**
 
+- A run opens just one folder, and reads, saves and removes files only through that.
 - A file is only removed after a check has said that it's the tool's. That the check knows the
   tool's files from others is only tested. Checking and removing are two steps, so if another
   program saves over the file in the instant between them, what it saved is lost.

@@ -1,6 +1,5 @@
 // Chooses a film's frames, and saves them in a folder.
-import file_details
-import io
+import io { Folder }
 import markup
 import ./coil { Coil }
 import ./frame
@@ -45,9 +44,10 @@ fn opening_of(name: Str) -> Str {
 
 // A link isn't the tool's, whatever it leads to, and nor is a file that we may not read. If the
 // disk fails, there's no telling whose it is, and passing over an old frame would mix two films.
-fn is_own(path: Path, opening: Str) -> Bool {
-  (file_details.metadata(path, follow: false)?.kind == :file
-      and io.open(path).read_exact(0, opening.size) is some(start)
+fn is_own(folder: Folder, name: Str) -> Bool {
+  opening = opening_of(name)
+  (folder.stat(name)?.kind == :file
+      and folder.open(name).read_exact(0, opening.size) is some(start)
       and start == opening.bytes) catch io.Error { reason: :denied, .. } {
     false
   }
@@ -55,58 +55,54 @@ fn is_own(path: Path, opening: Str) -> Bool {
 
 // Fails at the first name that's taken. Each is looked up, and not sought in a listing, since a
 // disk may ignore case.
-fn check_names(folder: Path, names: [Text]) {
+fn check_names(folder: Folder, names: [Text]) {
   for name in names {
-    path: Path = "{folder}/{name}"
-    if file_details.metadata(path, follow: false) is none { continue }
-    if not is_own(path, opening_of(name)) { fail NameTaken { name } }
+    if folder.stat(name) is not none and not is_own(folder, name) { fail NameTaken { name } }
   }
 }
 
-fn remove_own(folder: Path, names: [Text]) {
+fn remove_own(folder: Folder, names: [Text]) {
   for name in names {
-    path: Path = "{folder}/{name}"
-    if is_own(path, opening_of(name)) { io.remove(path, durable: false) }
+    if is_own(folder, name) { folder.remove(name, durable: false) }
   }
 
-  io.sync(folder)
+  folder.sync()
 }
 
 // The player goes first and comes back last, so it's only there for a whole film.
-fn remove_film(folder: Path, needed: [Text]) {
+fn remove_film(folder: Folder, needed: [Text]) {
   remove_own(folder, [player_name])
 
   // On a disk that ignores case, a needed name may be listed in other letters.
-  remove_own(folder, io.list_names(folder).filter(name => is_frame_name(name)) + needed)
+  remove_own(folder, folder.list_names().filter(name => is_frame_name(name)) + needed)
 }
 
 // Fails if anything has taken the name since it was checked.
-fn save_new(folder: Path, name: Str, contents: Str) {
-  path: Path = "{folder}/{name}"
-  io.save_new(path, contents, wait: 0s) catch io.Error { reason: :busy, .. } {
+fn save_new(folder: Folder, name: Str, contents: Str) {
+  folder.save_new(name, contents) catch io.Error { reason: :busy, .. } {
     // On a disk that has no locks, what a killed save leaves would keep the name busy for good.
-    draft: Path = "{folder}/.{name}.{Random.below(1_000_000_000)}"
-    io.save_new(draft, contents)
-    io.rename_new(draft, path)
+    draft = ".{name}.{Random.below(1_000_000_000)}"
+    folder.save_new(draft, contents)
+    folder.rename_new(draft, name)
   }
 }
 
 // Keeps other runs out until the lock is dropped. A disk that has no locks is used without one.
-fn wait_for_turn(folder: Path) -> io.Lock? {
-  io.lock("{folder}/") catch io.Error { reason: :unsupported, .. } { return none }
+fn wait_for_turn(folder: Folder) -> io.Lock? {
+  folder.lock() catch io.Error { reason: :unsupported, .. } { return none }
 }
 
-// Returns how many frames were saved.
-pub fn save(folder: Path, life: Life, adult: Shell, coil: Coil, film: Film) -> Int {
+// Returns how many frames were saved. If the folder is moved meanwhile, the film goes with it.
+pub fn save(path: Path, life: Life, adult: Shell, coil: Coil, film: Film) -> Int {
   // A refused run removes and saves nothing.
-  claim before io.remove(_, _) { check_names(folder) returned _ }
-  claim before io.save_new(_, _, _) { check_names(folder) returned _ }
+  claim before Folder.remove(folder, _, _) { check_names(folder) returned _ }
+  claim before Folder.save_new(folder, _, _, _, _) { check_names(folder) returned _ }
 
   // The old frames are gone before a new one is saved, so two shells are never mixed.
-  claim before io.save_new(_, _, _) { remove_film(folder) returned _ }
+  claim before Folder.save_new(folder, _, _, _, _) { remove_film(folder) returned _ }
 
   (names, playing) = film.plan(life, adult)
-  io.make_folders(folder)
+  folder = Folder.open_or_create(path)
   _lock = wait_for_turn(folder)
   check_names(folder, [player_name] + names)
   remove_film(folder, names)

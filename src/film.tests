@@ -12,9 +12,10 @@ fn during_a_save(path: Path, scene: fn()) {
 }
 
 test "an unfinished save doesn't hold up a new one" {
+  folder = Folder.open_to_edit(".")
   during_a_save("a.svg", () => {
-    expect io.save_new("a.svg", "new", wait: 0s) fails io.Error { reason: :busy, .. }
-    save_new(".", "a.svg", "new") catch e { panic("{e}") }
+    expect folder.save_new("a.svg", "new") fails io.Error { reason: :busy, .. }
+    save_new(folder, "a.svg", "new") catch e { panic("{e}") }
   })
 
   expect io.list_names(".") == ["a.svg"] and io.read_text("a.svg") == "new"

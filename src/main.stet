@@ -17,21 +17,16 @@ import ./tag { Tag }
 const name: Literal = "shell-rooms"
 
 // Nothing is removed without a look inside it, or moved unless this run saved it.
-claim before io.remove(removed, _) { film.is_own(removed) returned true }
-claim before io.rename_new(moved, _, _) { io.save_new(moved) returned _ }
+claim before io.Folder.remove(folder, removed, _) { film.is_own(folder, removed) returned true }
 
-// The other calls here can't replace or change a file.
-claim never uses files except [
-  files.read,
-  io.make_folders,
-  io.lock,
-  io.sync,
-  io.remove,
-  io.save_new,
-  io.rename_new,
-]
+claim before io.Folder.rename_new(folder, moved, _, _, _) {
+  io.Folder.save_new(folder, moved) returned _
+}
 
 // A path is only followed once, so a run keeps to its own folder, whatever takes that name.
+claim before io.Folder.open_or_create(_) { not io.Folder.open_or_create called }
+
+// The other calls here can't leave that folder, or replace or change a file.
 claim never uses files except [
   io.Folder.open_or_create,
   io.Folder.lock,
@@ -44,7 +39,6 @@ claim never uses files except [
   io.Folder.save_new,
   io.Folder.rename_new,
 ]
-claim before io.Folder.open_or_create(_) { not io.Folder.open_or_create called }
 
 // Grows a coiled shell, saves SVG frames of it, and lists its chambers.
 data Options {
