@@ -3,8 +3,8 @@ import file_details
 import io
 import sim
 import server/scenarios {
-  CommandResult, becomes_true, check_concurrent, main_host, read_file, run_command, start_command,
-  write_file,
+  CommandResult, becomes_true, check_concurrent, main_host, read_file, remove_file, run_command,
+  start_command, write_file,
 }
 import ./coil { Tightness }
 import ./frame as drawing
@@ -632,6 +632,16 @@ test "whenever its folder is swapped for another, a run keeps to just one of the
     used = if entries("kept") == first { "out" } else { "kept" }
     if used == "kept" { expect entries("out") == second }
     expect result.exit_code == 0 and film_in(used) == film_in("fresh")
+  })
+}
+
+test "a run stops if its frames are removed partway" with scenarios {
+  with_tool(() => {
+    main_host().set_disk_fault(:slow(1s))
+    saving = start_command("out --frames 3 --calendar rich:1w")
+    expect becomes_true(1m, () => read_file("out/frame-0001.svg") is not none)
+    remove_file("out/frame-0001.svg")
+    expect saving.wait_for_exit(1m) == 1 and read_file("out/timelapse.svg") is none
   })
 }
 
