@@ -645,6 +645,62 @@ test "a run stops if its frames are removed partway" with scenarios {
   })
 }
 
+test "whenever a frame is removed before the last is saved, the run stops" with scenarios {
+  name = each("frame-0001.svg", "frame-0002.svg")
+  with_tool(() => {
+    operation = each(1..=100)
+    (result, was_lost) = sim.pause_at_file_operation(
+      operation,
+      1m,
+      () => run_command("out --frames 3 --calendar rich:1w"),
+      _ => {
+        if read_file("out/{name}") is none or read_file("out/frame-0003.svg") is not none {
+          return false
+        }
+
+        remove_file("out/{name}")
+        true
+      },
+    )
+
+    if operation == 100 { expect was_lost is none }  // So no operation was left out.
+    if was_lost == true {
+      why = "out/{name} was removed or changed before the film was finished"
+      expect result.stderr == "shell-rooms: couldn't save the frames: {why}\n"
+      expect result.exit_code == 1 and result.stdout == "" and entry("timelapse.svg") is none
+    } else {
+      expect result.exit_code == 0
+    }
+  })
+}
+
+// `change` is made to the first frame, once that's saved and before the last is.
+fn expect_stopped_by(change: fn() fails io.Error) {
+  with_tool(() => {
+    expect run_command("other --frames 2 --calendar rich:1w --widening 8").exit_code == 0
+    main_host().set_disk_fault(:slow(1s))
+    saving = start_command("out --frames 9 --calendar rich:1w")
+    expect becomes_true(1m, () => read_file("out/frame-0001.svg") is not none)
+    main_host().run_function(() => change() catch e { panic("{e}") })
+    expect read_file("out/frame-0009.svg") is none
+    expect saving.wait_for_exit(5m) == 1 and entry("timelapse.svg") is none
+  })
+}
+
+test "a run stops if anything else takes the place of one of its frames" with scenarios {
+  stranger = each(Stranger.all)
+  expect_stopped_by(() => {
+    io.remove("out/frame-0001.svg")
+    stranger.put("frame-0001.svg")
+  })
+}
+
+test "a run stops if another film's frame is copied over one of its own" with scenarios {
+  expect_stopped_by(
+    () => io.open_to_write("out/frame-0001.svg").write_at(0, io.read("other/frame-0001.svg"))
+  )
+}
+
 test "a disk that has no locks can still be saved to" with scenarios {
   with_tool(() => {
     main_host().edit_disk(disk => { disk.has_flock = false })
