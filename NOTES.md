@@ -15,7 +15,8 @@
 5. The animal stays afloat: no week ends with it over its weight limit.
 6. A pigment band carries on from where the ring before left it.
 7. A folder never holds frames of two films, and has timelapse.svg only when its film is whole. A
-   run never saves or removes anything in a folder that has taken its folder's name.
+   run never saves or removes anything in a folder that has taken its folder's name, and exits with
+   0 only if it saved a whole film.
 8. A run never changes or removes anything that the tool didn't make, and a refused run changes
    nothing.
 9. From the moment that it starts to play, timelapse.svg shows its frames whole and in order,

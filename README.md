@@ -28,6 +28,11 @@ A run opens its folder once, and keeps to it. If the folder is moved, the run fi
 folder, and leaves alone any other that takes the name. It only opens the folder after it has worked
 out the animal's life, so one that takes the name in that first instant is the one that it uses.
 
+After saving its last frame, a run reads them all back. If one has been removed or changed, it stops:
+it exits with 1, says `couldn't save the frames` and why, prints no list or script, and saves no
+timelapse.svg. It can't notice a frame that's lost in the instant between being read back and the
+saving of timelapse.svg.
+
 | Option | Default | Meaning |
 |-|-|-|
 | `--widening` | 3 | How many times wider the shell gets in each turn, from 1.2 to 10. |
@@ -209,5 +214,6 @@ These are only tested too:
 - Reading the calendar, and finding each week's season.
 - The coil's geometry.
 - The options, and saving and removing files.
+- That a run finishes in a folder that's moved, and stops if it loses a frame.
 - That a kill, a power cut, a failing disk or a second run never leaves two films mixed, or causes
   a refusal.

@@ -1,6 +1,7 @@
 // Chooses a film's frames, and saves them in a folder.
 import io { Folder }
 import markup
+import xxh
 import ./coil { Coil }
 import ./frame
 import ./lesson { Chambers }
@@ -14,6 +15,9 @@ pub type Film = time_lapse(FrameCount) | lesson(Chambers)
 
 // Something that this tool didn't make has a name that the film needs.
 pub data NameTaken { name: Text }
+
+// Another program removed or changed this frame after it was saved.
+pub data FrameLost { name: Text }
 
 const player_name = "timelapse.svg"
 
@@ -87,6 +91,16 @@ fn save_new(folder: Folder, name: Str, contents: Str) {
   }
 }
 
+// Fails at the first frame that's not as it was saved. It goes by what's in them, since a frame of
+// another film has the same name and opening.
+fn check_frames(folder: Folder, checksums: [u64]) {
+  for at, checksum in checksums {
+    name = frame_name(at + 1)
+    is_intact = is_own(folder, name) and xxh.xxh64(folder.read(name)) == checksum
+    if not is_intact { fail FrameLost { name } }
+  }
+}
+
 // Keeps other runs out until the lock is dropped. A disk that has no locks is used without one.
 fn wait_for_turn(folder: Folder) -> io.Lock? {
   folder.lock() catch io.Error { reason: :unsupported, .. } { return none }
@@ -106,14 +120,16 @@ pub fn save(path: Path, life: Life, adult: Shell, coil: Coil, film: Film) -> Int
   _lock = wait_for_turn(folder)
   check_names(folder, [player_name] + names)
   remove_film(folder, names)
-  var saved = 0
+  var checksums = List<u64>()
   film.each_frame(life, adult, coil, picture => {
-    save_new(folder, names[saved], picture.xml())
-    saved += 1
+    contents = picture.xml()
+    save_new(folder, names[checksums.size], contents)
+    checksums.push(xxh.xxh64(contents))
   })
 
+  check_frames(folder, checksums)
   save_new(folder, player_name, playing.xml())
-  saved
+  checksums.size
 }
 
 // The names of the film's frames, and the player for them.

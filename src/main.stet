@@ -33,6 +33,7 @@ claim never uses files except [
   io.Folder.stat,
   io.Folder.list_names,
   io.Folder.open,
+  io.Folder.read,
   io.File.read_exact,
   io.Folder.sync,
   io.Folder.remove,
@@ -134,9 +135,18 @@ fn too_heavy_tag(date: Date) -> cli.Error {
   )
 }
 
+fn path_as_typed(folder: Str, file: Str) -> LogLine {
+  system.unquoted_line("{folder.trim_suffix("/")}/{file}")
+}
+
 fn name_taken(folder: Str, file: Str) -> LogLine {
-  path = system.unquoted_line("{folder.trim_suffix("/")}/{file}")
+  path = path_as_typed(folder, file)
   "{name}: {path} wasn't made by this tool, so move it or choose another folder"
+}
+
+fn frame_lost(folder: Str, file: Str) -> LogLine {
+  path = path_as_typed(folder, file)
+  "{name}: couldn't save the frames: {path} was removed or changed before the film was finished"
 }
 
 fn main() -> u8 {
@@ -172,6 +182,7 @@ fn main() -> u8 {
   saved = film.save(options.folder.path(), life, adult, coil, wanted) catch e {
     return match e {
       film.NameTaken(taken) => io.report(1, name_taken(options.folder.text(), taken.name))
+      film.FrameLost(lost) => io.report(1, frame_lost(options.folder.text(), lost.name))
       io.Error(problem) => io.report(1, "{name}: couldn't save the frames: {problem}")
     }
   }
