@@ -749,6 +749,28 @@ test "a wrong lesson or tag is refused, and changes nothing" with scenarios {
   })
 }
 
+const lighter = "and no later date would do, so try a lighter tag"
+
+test "a tag that's too heavy gets the earliest date that would do, if there is one" with scenarios {
+  (options, advice) = each(
+    ("--tag 2029-02-10:16", lighter),
+    ("--tag 2028-06-01:16", lighter),
+    ("--tag 2020-06-01:0.001", "so try 2021-01-03:0.001"),
+    ("--tag 2026-09-05:1.000", "so try 2026-09-06:1"),
+    ("--tag 2020-06-01:0.001 --tightness 40 --chambers 2", "so try 2022-04-03:0.001"),
+    ("--tag 2020-03-02:30 --calendar lean:1w", "so try 2040-12-02:30"),
+    // With 1 g from 2026-09-06, or 5 g from any date, the animal has no chamber 38.
+    ("--tag 2026-09-05:1 --chambers 38", "so try 2026-11-08:1"),
+    ("--tag 2026-09-05:5 --chambers 38", lighter),
+    ("--tag 2026-09-05:1 --chambers last", "so try 2026-09-06:1"),
+  )
+  with_tool(() => {
+    result = run_command("out {options}")
+    expect result.exit_code == 2 and result.stdout == ""
+    expect result.stderr.contains("would leave no room for the animal, {advice} (see --help)\n")
+  })
+}
+
 test "a film says that the tag is carried from its week on" with scenarios {
   with_tool(() => {
     expect run_command("out --frames 12 --tag 2028-04-08:6.500").exit_code == 0
