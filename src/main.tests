@@ -472,6 +472,45 @@ test "a tag gives the plain model's list, or is refused if that has no room for 
   })
 }
 
+type LateChamber = Int where 33 <= it <= 43
+
+test "a refusal suggests the first later tag that the plain model takes, and that's accepted" (
+  tightness: Tightness,
+  day: TagDay,
+  digits: Digits,
+  zeros: Zeros,
+  chamber: LateChamber?,
+) with scenarios {
+  hatched = Date { year: 1999, month: 12, day: 31 }
+  heaviness = Coil { widening: 3.0, tightness }.heaviness()
+  weight = 1000 * digits * 10.pow(zeros)
+  given = Tag { date: hatched.plus_days(day) else panic("that's within a lifetime"), weight }
+  if not plain_list(hatched, 17, heaviness, given)[0].starts_with("no room") { return }
+
+  // This animal grows for 547 weeks. Their days are alike to the model, so the first of each is
+  // tried.
+  expected = List
+    .filled_by(547, week => 7 * week)
+    .filter(later => later > day)
+    .map(later => Tag {
+      date: hatched.plus_days(later) else panic("that's within a lifetime"),
+      weight,
+    })
+    .first_where(later => plain_list(hatched, 17, heaviness, later).size >= (chamber else 2))
+  with_tool(() => {
+    film = if chamber is some(number) { "--chambers {number}" } else { "--frames 1" }
+    command = "out {film} --tightness {tightness} --calendar rich:17w,lean:17w --hatched {hatched}"
+    grams = "{F64(weight) / 1e6}"
+    refused = run_command("{command} --tag {given.date}:{grams}").stderr
+    if expected is some(later) {
+      expect refused.contains("no room for the animal, so try {later.date}:{grams} (see")
+      expect run_command("{command} --tag {later.date}:{grams}").exit_code == 0
+    } else {
+      expect refused.contains("no room for the animal, {lighter} (see")
+    }
+  })
+}
+
 // The other modules' tests look at what `frame.draw` makes. This ties that to the saved files.
 test "each saved frame is the picture of its week, for the options that were given" with scenarios {
   (options, coil, calendar, hatched) = each(
