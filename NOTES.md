@@ -1,12 +1,5 @@
 # Notes
 
-## Open questions about the spec
-- What should a tag do that's too heavy for the animal to float? The ticket allows up to 100 g from
-  the first week, but its wall, "just far enough along to be weightless again", can leave less
-  living space than the animal needs (rule 3). Leaving the wall out would sink it (rule 5), and the
-  rings can't grow to make room (rule 15). For now such a tag is refused. The usual animal has room
-  for a wall with a tag of about 2% of its volume, which is 15 g when it's grown.
-
 ## Rules that must always hold
 1. Shell that's already laid down never changes shape or color.
 2. A wall is added only when the weight limit is crossed.
@@ -34,6 +27,7 @@
 15. A tag never changes a ring, or the day that the animal is grown.
 16. A tag goes on in the first week that ends on or after its date, and stays on. From that week it
     counts in the weight and the load everywhere, and every frame says that it's carried.
+17. A tag that a refusal suggests is accepted.
 
 ## Other rules that a user would notice
 - The usual film runs from hatching until the animal is an adult, so a lean calendar gives a longer
@@ -85,6 +79,9 @@
 - A tag is refused if any wall that it calls for, in its first week or a later one, would leave the
   animal too little living space. That's so even for a lesson that ends before that wall. The run
   exits with 2 and changes nothing, and the message names `--tag` and that wall's date.
+- A tag's date can change how many chambers there are. So with `--chambers`, a date is only suggested
+  if the animal would then have the lesson's last chamber. A range that no animal could have, such
+  as `1` or `34-32`, plays no part in the advice.
 - A tag's weight has a digit on each side of any point, so `.5` and `6.` are refused. Every wrong
   value gets the same message, which has the ranges of both the date and the weight.
 - A tag's words are above the outside view, on the line of its heading.

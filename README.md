@@ -85,6 +85,9 @@ the animal has to fit in what's left. There's room for a wall with a tag of abou
 6.5 g from April 2028, and 15 g when it's grown. What counts is the animal's size at each wall, so
 a heavier tag can be carried for as long as it needs no wall.
 
+The refusal suggests the earliest later day that would take the same weight with the same other
+options, as in `so try 2026-09-06:1`. If there's none, it says to try a lighter tag.
+
 ## The model
 The numbers are made up for teaching, to give something like a nautilus.
 
@@ -133,6 +136,8 @@ it can't crash.
 - A tag never changes a ring, or the day that the animal is grown.
 - A tag's date is refused unless it's after the hatching day, and no later than the last day.
   Finding those two days, and accepting every date between them, are only tested.
+- A tag that's found for a refusal has the same weight and a later date. That it's accepted, and that
+  no earlier one was missed, are only tested.
 
 **Films:**
 
@@ -201,6 +206,7 @@ These are only tested too:
 
 - The printed list, against a plain version of the model above, for several coils and calendars,
   and for tags drawn at random.
+- A refused tag's advice, against that plain version, for coils, tags and lessons drawn at random.
 - That the saved frames are those of the chosen weeks and options, and agree with the printed list.
 - A lesson's script, against a plain version of its rules, for calendars, ranges and tags drawn at
   random.

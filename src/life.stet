@@ -1,8 +1,8 @@
 // Takes a shell through the calendar, from hatching until it's an adult.
 import time { Date }
 import ./calendar { Calendar }
-import ./shell { Heaviness, Shell }
-import ./tag { Tag }
+import ./shell { Heaviness, Ring, Shell }
+import ./tag { Micrograms, Tag }
 
 pub data Life { calendar: Calendar, hatched: Date, heaviness: Heaviness, tag: Tag? = none }
 
@@ -40,6 +40,38 @@ pub fn Life.adult(self) -> Shell {
   var shell = @hatchling()
   while not shell.is_adult() { @live_week(edit shell) }
   shell
+}
+
+// The same weight, on the earliest later day from which the animal could carry it and still build
+// so many chambers. `untagged` is the adult that it becomes without a tag. A date that works may be
+// followed by one that doesn't, so each week is tried in turn.
+pub fn Life.later_tag(self, refused: Tag, untagged: Shell, chambers: Int) -> Tag? {
+  claim if result is some(tag) { tag.date > refused.date and tag.weight == refused.weight }
+
+  var shell = @hatchling()
+  for week, ring in untagged.rings {
+    first_day = ring.date.plus_days(-6) else panic("the animal lived through that day")
+    if first_day > refused.date
+        and chambers_with_tag(copy shell, untagged.rings[week..], refused.weight) is some(count)
+        and count >= chambers {
+      return Tag { date: first_day, weight: refused.weight }
+    }
+
+    shell.grow(ring.date, ring.season) catch _ { panic("without a tag, there's always room") }
+  }
+
+  none
+}
+
+// How many chambers the shell ends with if it carries the weight through the weeks of these rings,
+// or none if it runs out of room. A tag never changes a ring, and asking the calendar for each
+// season again would be too slow.
+fn chambers_with_tag(take shell: Shell, rings: [Ring], weight: Micrograms) -> Int? {
+  for ring in rings {
+    shell.grow(ring.date, ring.season, weight) catch _ { return none }
+  }
+
+  shell.chambers.size
 }
 
 // Raises the same animal with its tag and without, side by side. This is only here to be proved.

@@ -109,14 +109,19 @@ fn wrong_chambers(count: Int) -> cli.Error {
   cli.invalid(name, "--chambers must be from 2 to {count}, like 30 or 30-{min(count, 32)}")
 }
 
-// Gives the animal its tag, and returns the adult that it then becomes. `grown` is the last day of
-// its life without one, which a tag doesn't change.
-fn put_tag_on(edit life: Life, text: Str, grown: Date) -> Shell {
+// Gives the animal its tag, and returns the adult that it then becomes. `untagged` is the adult
+// without one, whose last day a tag doesn't change.
+fn put_tag_on(edit life: Life, text: Str, untagged: Shell, range: Str?) -> Shell {
   if times_given("--tag") > 1 { fail cli.invalid(name, "--tag can only be given once") }
-  life.tag = Tag.parse(text, life.hatched, grown) else fail wrong_tag(life.hatched, grown)
+  grown = untagged.today
+  given = Tag.parse(text, life.hatched, grown) else fail wrong_tag(life.hatched, grown)
+  life.tag = given
   life.adult() catch e {
     NoRoom(full) = e else panic("it grew up in time without the tag")
-    fail too_heavy_tag(full.date)
+
+    // A tag's date can change how many chambers there are, and a lesson needs its last.
+    needed = Chambers.parse(range else "", Int.max_value())?.last else 0
+    fail too_heavy_tag(full.date, life.later_tag(given, untagged, needed))
   }
 }
 
@@ -128,10 +133,16 @@ fn wrong_tag(hatched: Date, grown: Date) -> cli.Error {
   )
 }
 
-fn too_heavy_tag(date: Date) -> cli.Error {
+fn too_heavy_tag(date: Date, instead: Tag?) -> cli.Error {
+  advice: LogLine = if instead is some(later) {
+    "so try {later.date}:{system.unquoted_line(tag.grams(later.weight))}"
+  } else {
+    "and no later date would do, so try a lighter tag"
+  }
+
   cli.invalid(
     name,
-    "--tag is too heavy: on {date}, a chamber that could float it would leave no room for the animal, so try a lighter tag or a later date",
+    "--tag is too heavy: on {date}, a chamber that could float it would leave no room for the animal, {advice}",
   )
 }
 
@@ -169,7 +180,7 @@ fn main() -> u8 {
   }
 
   if options.tag is some(text) {
-    adult = put_tag_on(edit life, text, adult.today) catch e { return cli.report(e) }
+    adult = put_tag_on(edit life, text, adult, options.chambers) catch e { return cli.report(e) }
   }
 
   wanted: Film = if options.chambers is some(text) {
