@@ -80,7 +80,7 @@
   animal too little living space. That's so even for a lesson that ends before that wall. The run
   exits with 2 and changes nothing, and the message names `--tag` and that wall's date.
 - A tag's date can change how many chambers there are. So with `--chambers`, a date is only suggested
-  if the animal would then have the lesson's last chamber. A range that no animal could have, such
+  if the animal would then have the lesson's last chamber. A range that's wrong in itself, such
   as `1` or `34-32`, plays no part in the advice.
 - A tag's weight has a digit on each side of any point, so `.5` and `6.` are refused. Every wrong
   value gets the same message, which has the ranges of both the date and the weight.

@@ -49,12 +49,13 @@ fn opening_of(name: Str) -> Str {
 // A link isn't the tool's, whatever it leads to, and nor is a file that we may not read. If the
 // disk fails, there's no telling whose it is, and passing over an old frame would mix two films.
 fn is_own(folder: Folder, name: Str) -> Bool {
-  opening = opening_of(name)
-  (folder.stat(name)?.kind == :file
-      and folder.open(name).read_exact(0, opening.size) is some(start)
-      and start == opening.bytes) catch io.Error { reason: :denied, .. } {
-    false
-  }
+  begins_with(folder, name, opening_of(name)) catch io.Error { reason: :denied, .. } { false }
+}
+
+fn begins_with(folder: Folder, name: Str, opening: Str) -> Bool {
+  folder.stat(name)?.kind == :file
+    and folder.open(name).read_exact(0, opening.size) is some(start)
+    and start == opening.bytes
 }
 
 // Fails at the first name that's taken. Each is looked up, and not sought in a listing, since a
